@@ -1,0 +1,40 @@
+// One numbered duck, and what the islanders have seen of it.
+import ./drift { Place, Tide }
+import ./island { Cove }
+
+pub const full_set = 12
+pub type Number = Int where 1 <= it <= full_set
+
+// The duck was afloat off this cove just after this tide.
+pub data Sighting { tide: Size, cove: Cove }
+
+pub data Duck { number: Number, place: Place, last_seen: Sighting? = none }
+
+// Returns the duck after the tide that's numbered `tide_number`. It's always noticed as it comes
+// inshore, and after that only if it floats past `lookout`.
+pub fn Duck.after(self, tide: Tide, tide_number: Size, lookout: Cove) -> Duck {
+  place = @place.after(tide)
+  if place is :afloat(cove, 0) and (@place.is_far_out() or cove == lookout) {
+    Duck { ..self, place, last_seen: Sighting { tide: tide_number, cove } }
+  } else {
+    Duck { ..self, place }
+  }
+}
+
+// Where a reader of the diary would say that a sighted duck is now.
+pub spec fn traced(seen: Sighting, diary: [Tide]) -> Place {
+  if diary.size <= seen.tide + 1 { return :afloat(seen.cove, 0) }
+  traced(seen, diary[..diary.size - 1]).after(diary[diary.size - 1])
+}
+
+// Whether the diary accounts for the duck. One that nobody has seen must still be far out.
+pub spec fn is_traceable(duck: Duck, diary: [Tide]) -> Bool {
+  seen = duck.last_seen else return duck.place.is_far_out()
+  seen.tide < diary.size and (duck.place is :bagged or duck.place == traced(seen, diary))
+}
+
+pub proof fn stays_traceable(duck: Duck, diary: [Tide], tide: Tide, number: Size, lookout: Cove) {
+  require is_traceable(duck, diary), number == diary.size
+
+  claim is_traceable(duck.after(tide, number, lookout), diary + [tide])
+}

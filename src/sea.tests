@@ -1,0 +1,49 @@
+import ./cargo { Sighting }
+
+const calm = Tide { height: 30, wind: none, current: 0 }
+
+// Each duck starts off the north cove, as many miles out as its number.
+fn in_single_file() -> Sea {
+  var starts = [Start { off: :north, miles_out: 1 }; full_set]
+  for at in 0..full_set { starts[at] = Start { off: :north, miles_out: at + 1 } }
+  Sea(starts)
+}
+
+fn northerly(height: Height) -> Tide { Tide { height, wind: :north, current: 0 } }
+
+// Returns a sea whose falling tides have left ducks 1 to 3 on the north beach, one below another.
+fn after_falling_tides() -> Sea {
+  var sea = in_single_file()
+  for height in [42, 40, 38, 36] { sea.high_tide(northerly(height), :south) }
+  sea
+}
+
+fn first_places(sea: Sea) -> List<Place> { sea.ducks[..3].map(duck => duck.place) }
+
+test "falling tides strand ducks one below another" {
+  expect first_places(after_falling_tides())
+    == [:ashore(:north, 40), :ashore(:north, 38), :ashore(:north, 36)]
+}
+
+test "a bigger tide moves on the ducks that it reaches" {
+  var sea = after_falling_tides()
+  sea.high_tide(Tide { height: 38, wind: :east, current: 2 }, :south)
+  expect first_places(sea) == [:ashore(:north, 40), :ashore(:east, 38), :ashore(:east, 38)]
+}
+
+test "a duck is sighted as it comes inshore, and again only by a lookout" {
+  var sea = in_single_file()
+  sea.high_tide(calm, :south)
+  sea.high_tide(Tide { ..calm, current: 1 }, :south)
+  expect sea.duck(1).last_seen == Sighting { tide: 0, cove: :north }
+
+  sea.high_tide(Tide { ..calm, current: 1 }, :east)
+  expect sea.duck(1).last_seen == Sighting { tide: 2, cove: :east }
+  expect sea.duck(4).last_seen is none
+}
+
+test "a lookout doesn't give away a stranded duck" {
+  var sea = after_falling_tides()
+  sea.high_tide(calm, :north)
+  expect sea.duck(1).last_seen?.tide == 0
+}
