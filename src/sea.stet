@@ -7,10 +7,16 @@ import ./island { Cove, Point, faces }
 // Where a thing is floating when the diary begins.
 pub data Start { off: Cove, miles_out: Size } where miles_out >= 1
 
+// A line of debris. A tide that reaches a line sweeps it away, so a cove has at most one at each
+// height.
+pub data Line { tide: Size, is_combed: Bool = false }
+pub data Spot { cove: Cove, height: Height }
+
 pub type Sea {
   // Every high tide since the spill, in order.
   pub readonly diary: List<Tide> = [],
   pub readonly ducks: List<Duck>,
+  pub readonly lines: Map<Spot, Line> = Map(),
 }
   // Each numbered duck exists exactly once.
   claim @ducks.size == full_set
@@ -18,6 +24,14 @@ pub type Sea {
 
   // The notebook never lies.
   claim every duck in @ducks { is_traceable(duck, @diary) }
+
+  // Every stranded duck lies in a line that hasn't been combed.
+  claim every duck in @ducks { can_be_found(duck.place, @lines) }
+
+spec fn can_be_found(place: Place, lines: Map<Spot, Line>) -> Bool {
+  :ashore(cove, height) = place else return true
+  lines.get(Spot { cove, height }) is some(line) and not line.is_combed
+}
 
 pub fn Sea.new(starts: [Start; full_set]) -> Sea {
   ducks = List.filled_by(full_set, at => Duck {
@@ -43,5 +57,47 @@ pub fn Sea.high_tide(edit self, tide: Tide, lookout: Cove) {
   }
 
   @ducks = @ducks.map(duck => duck.after(tide, number, lookout))
+  redraw_lines(edit @lines, tide, number)
   @diary.push(tide)
 }
+
+fn redraw_lines(edit lines: Map<Spot, Line>, tide: Tide, number: Size) {
+  claim every spot: Spot {
+    if spot.height > tide.height {
+      lines.get(spot) == (old lines).get(spot)
+    } else if spot.height == tide.height and faces(spot.cove, tide.wind) {
+      lines.get(spot) == Line { tide: number }
+    } else {
+      not lines.has(spot)
+    }
+  }
+
+  lines.retain((spot, _) => not tide.reaches(spot.height))
+  for cove in Point.all {
+    if faces(cove, tide.wind) {
+      lines[Spot { cove, height: tide.height }] = Line { tide: number }
+    }
+  }
+}
+
+// Moves the ducks in this line to the bag, and returns their numbers.
+pub fn Sea.comb(edit self, spot: Spot) -> List<Number> {
+  require @lines.has(spot)
+
+  spec here = Place.ashore(spot.cove, spot.height)
+  claim every at, duck in old @ducks {
+    @ducks[at].place == if duck.place == here { :bagged } else { duck.place }
+  }
+
+  claim result == (old @ducks).filter(duck => duck.place == here).map(duck => duck.number)
+  claim @diary == old @diary
+
+  place = Place.ashore(spot.cove, spot.height)
+  found = @ducks.filter(duck => duck.place == place).map(duck => duck.number)
+  @ducks =
+    @ducks.map(duck => if duck.place == place { Duck { ..duck, place: :bagged } } else { duck })
+  @lines[spot].is_combed = true
+  found
+}
+
+pub fn Sea.bagged_count(self) -> Size { @ducks.count(duck => duck.place is :bagged) }

@@ -47,3 +47,39 @@ test "a lookout doesn't give away a stranded duck" {
   sea.high_tide(calm, :north)
   expect sea.duck(1).last_seen?.tide == 0
 }
+
+fn heights_on(sea: Sea, cove: Cove) -> List<Height> {
+  sea.lines.keys().filter(spot => spot.cove == cove).map(spot => spot.height)
+}
+
+test "each tide leaves a line on the three windward beaches" {
+  sea = after_falling_tides()
+  expect heights_on(sea, each(:north_west, :north, :north_east)) == [42, 40, 38, 36]
+  expect sea.lines.size == 12
+}
+
+test "a tide sweeps the lines that it reaches, even on a sheltered beach" {
+  var sea = after_falling_tides()
+  sea.high_tide(Tide { height: 38, wind: :east, current: 0 }, :south)
+  expect heights_on(sea, :north) == [42, 40]
+  expect sea.lines.get(Spot { cove: :north_east, height: 38 }) == Line { tide: 4 }
+}
+
+test "combing bags the ducks in that line alone, once" {
+  var sea = after_falling_tides()
+  expect sea.comb(Spot { cove: :north_east, height: 38 }) == []
+  expect sea.comb(Spot { cove: :north, height: 38 }) == [2]
+  expect sea.comb(Spot { cove: :north, height: 38 }) == []
+  expect first_places(sea) == [:ashore(:north, 40), :bagged, :ashore(:north, 36)]
+}
+
+test "a new line where a combed one lay is uncombed, and the bag is safe from the tide" {
+  var sea = after_falling_tides()
+  spot = Spot { cove: :north, height: 38 }
+  _ = sea.comb(spot)
+  expect sea.lines.get(spot)?.is_combed == true
+
+  sea.high_tide(northerly(38), :north)
+  expect sea.lines.get(spot)?.is_combed == false and sea.bagged_count() == 1
+  expect sea.comb(spot) == [3, 4]
+}
