@@ -20,8 +20,8 @@ pub fn latest(time: Time) -> Size { time / period }
 // each day is a little higher than the other.
 pub fn height_of(tide: Size) -> Height {
   age = F64(tide - first_springs)
-  swing = 5.6 + 0.5 * (tau * (age - fortnight) / perigee_month).cos()
-  daily = if tide % 2 == 0 { 0.7 } else { -0.7 }
+  swing = 6.1 + 0.5 * (tau * (age - fortnight) / perigee_month).cos()
+  daily = if tide % 2 == 0 { 0.3 } else { -0.3 }
   height = 36.5 + swing * (tau * age / fortnight).cos() + daily
   height.round().to_int(lowest, highest) else panic("the swings add up to less than 7")
 }

@@ -1,0 +1,114 @@
+// The beachcomber: where they are, what time it is, and what they can do about it.
+import random
+import ./calendar { Time, day, hour }
+import ./cargo { Number, full_set }
+import ./drift { Height }
+import ./island { Cove, Point }
+import ./sea { Line, Sea, Spot, Start }
+import ./tide_table
+import ./weather { Weather }
+
+pub const walking_time = hour
+pub const combing_time = 4 * hour
+
+// The ferry lands at neaps, when the beaches have the most lines and the sea is about to take them.
+const arrival = 9 * day + 8 * hour
+
+// Most ducks come inshore on the falling tides before the ferry lands. If many came later, a good
+// player would wait for them while a blind one caught up.
+const distances: [Size; full_set] = [5, 7, 8, 9, 10, 11, 12, 13, 14, 16, 19, 21]
+
+pub table Direction | steps: Int {
+  clockwise         | 1
+  anticlockwise     | -1
+}
+
+pub type Refusal = no_line | already_combed | too_dark | under_water
+
+pub type Game {
+  pub readonly seed: Int,
+  pub readonly sea: Sea,
+  pub readonly now: Time = 0,
+  pub readonly cove: Cove = :east,
+  pub readonly combed_in_vain: Size = 0,
+  weather: Weather,
+  lookouts: random.Rng,
+}
+
+pub fn Game.new(seed: Int) -> Game {
+  var game = Game {
+    seed,
+    sea: spill(seed),
+    weather: Weather(random.stream(seed, 1)),
+    lookouts: random.stream(seed, 2),
+  }
+
+  game.pass_time_until(arrival)
+  game
+}
+
+fn any_cove(edit rng: random.Rng) -> Cove { Point.all[rng.below(Point.all.size)] }
+
+fn spill(seed: Int) -> Sea {
+  var rng = random.stream(seed, 0)
+  var starts = [Start { off: :north, miles_out: 1 }; full_set]
+  for at, miles_out in distances { starts[at] = Start { off: any_cove(edit rng), miles_out } }
+  rng.shuffle(edit starts)
+  Sea(starts)
+}
+
+// Random numbers are only drawn for tides, so nothing that the player does changes the weather.
+fn Game.pass_time_until(edit self, time: Time) {
+  for number in @sea.diary.size..=tide_table.latest(time) {
+    @sea.high_tide(@weather.next_tide(number), any_cove(edit @lookouts))
+  }
+
+  @now = time
+}
+
+pub fn Game.walk(edit self, direction: Direction) {
+  @cove = @cove.turned(direction.steps)
+  @pass_time_until(@now + walking_time)
+}
+
+// By day this waits for the next high tide, and by night for dawn.
+pub fn Game.wait(edit self) {
+  if calendar.is_daylight(@now) {
+    @pass_time_until(tide_table.time_of(@next_tide()))
+  } else {
+    @pass_time_until(calendar.next_dawn(@now))
+  }
+}
+
+pub fn Game.next_tide(self) -> Size { tide_table.latest(@now) + 1 }
+
+pub fn Game.line_at(self, height: Height) -> Line? { @sea.lines.get(Spot { cove: @cove, height }) }
+
+// Returns the heights of this cove's lines, from the lowest.
+pub fn Game.line_heights(self) -> List<Height> {
+  @sea.lines.keys().filter(spot => spot.cove == @cove).map(spot => spot.height).sorted()
+}
+
+pub fn Game.refusal(self, height: Height) -> Refusal? {
+  line = @line_at(height) else return :no_line
+  if line.is_combed { return :already_combed }
+  if not calendar.is_daylight(@now) { return :too_dark }
+  if tide_table.is_under_water(height, @now) { return :under_water }
+  none
+}
+
+// Returns the ducks that were found. They're bagged before the time passes, so a tide that's still
+// on its way can't take them.
+pub fn Game.comb(edit self, height: Height) -> List<Number> {
+  claim if fails { identical(self, old self) }
+
+  if @refusal(height) is some(reason) { fail reason }
+  found = @sea.comb(Spot { cove: @cove, height })
+  if found.is_empty() { @combed_in_vain += 1 }
+  @pass_time_until(@now + combing_time)
+  found
+}
+
+pub fn Game.is_won(self) -> Bool { @sea.bagged_count() == full_set }
+
+pub fn Game.days_spent(self) -> Int { calendar.day_number(@now) - calendar.day_number(arrival) + 1 }

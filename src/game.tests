@@ -1,0 +1,97 @@
+import ./players { Move, deduce, make, plodder, reader }
+
+// Returns a game in daylight, and the height of a line that can be combed at its cove.
+fn at_a_line() -> (Game, Height) {
+  var game = Game(1)
+  loop {
+    move = plodder(game)
+    if move is :comb(height) { return (game, height) }
+    make(edit game, move)
+  }
+}
+
+fn played_by(player: fn(Game) -> Move, seed: Int) -> Game {
+  var game = Game(seed)
+  while not game.is_won() and game.days_spent() < 365 { make(edit game, player(game)) }
+  game
+}
+
+test "a walk to the next cove takes an hour" {
+  var game = Game(1)
+  game.walk(:anticlockwise)
+  expect game.cove == :north_east and game.now == arrival + 60
+}
+
+test "waiting ends at high tide by day, and at dawn by night" {
+  var game = Game(1)
+  game.wait()
+  expect calendar.clock(game.now) == "19:55" and game.sea.diary.size == 20
+  for _ in 0..2 { game.walk(:clockwise) }
+  game.wait()
+  expect calendar.clock(game.now) == "06:00" and game.days_spent() == 2
+}
+
+test "combing takes four hours, and a line is only combed once" {
+  var (game, height) = at_a_line()
+  start = game.now
+  _ = game.comb(height)
+  expect game.now == start + 240
+  expect game.comb(height) fails :already_combed
+}
+
+test "bare sand can't be combed, and nor can anything at night" {
+  var (game, height) = at_a_line()
+  expect game.comb(43) fails :no_line
+  for _ in 0..16 { game.walk(:clockwise) }
+  expect game.comb(height) fails :too_dark
+}
+
+test "a line that the flood has covered can't be combed" {
+  var game = Game(1)
+  game.pass_time_until(tide_table.time_of(24) - 10)
+  height = tide_table.height_of(23)
+  game.cove = game.sea.diary[23].wind else panic("this seed has wind then")
+  expect game.comb(height) fails :under_water
+}
+
+test "the notebook leads to every duck, whatever the player does" (seed: Int, moves: List<Move>) {
+  var game = Game(seed)
+  for move in moves {
+    make(edit game, move)
+    expect game.sea.diary.size == game.next_tide()
+    for duck in game.sea.ducks {
+      deduced = if duck.last_seen is some(seen) { deduce(seen, game.sea.diary) } else { none }
+      match duck.place {
+        :ashore(cove, height) => expect deduced == Spot { cove, height }
+        :afloat(_, _) => expect deduced is none
+        :bagged => {}
+      }
+    }
+  }
+}
+
+test "the weather depends only on the seed, and the tide table comes true" (
+  seed: Int,
+  moves: List<Move>,
+) {
+  var busy = Game(seed), idle = Game(seed)
+  for move in moves { make(edit busy, move) }
+  idle.pass_time_until(busy.now)
+  expect busy.sea.diary == idle.sea.diary
+  for number, tide in busy.sea.diary { expect tide.height == tide_table.height_of(number) }
+}
+
+test "a reader of the notebook gets the full set, and never combs in vain" (seed: Int) {
+  game = played_by(reader, seed)
+  expect game.is_won() and game.combed_in_vain == 0
+}
+
+test "reading is more than twice as quick as combing every line" {
+  var reading = 0, plodding = 0
+  for seed in 0..100 {
+    reading += played_by(reader, seed).days_spent()
+    plodding += played_by(plodder, seed).days_spent()
+  }
+
+  expect 2 * reading < plodding
+}

@@ -1,0 +1,56 @@
+// Two players for tests. Both know only what the screen shows, and never look at where a duck is.
+import ./calendar
+import ./cargo { Sighting }
+import ./drift { Height, Tide, highest, lowest }
+import ./game { Game }
+import ./island { Point }
+import ./sea { Spot }
+
+pub type Move = left | right | wait | comb(Height)
+
+pub fn make(edit game: Game, move: Move) {
+  match move {
+    :left => game.walk(:anticlockwise)
+    :right => game.walk(:clockwise)
+    :wait => game.wait()
+    :comb(height) => _ = game.comb(height) catch _ {}
+  }
+}
+
+// Works out where a sighted duck is stranded, or none if it's afloat. This is written from the
+// rules in README.md, and shares no code with the sea.
+pub fn deduce(seen: Sighting, diary: [Tide]) -> Spot? {
+  var cove = Int(seen.cove), stranded_at: Height? = none
+  for tide in diary[seen.tide + 1..] {
+    if stranded_at is some(height) and tide.height < height { continue }
+    cove = (cove + tide.current + 8) % 8
+    is_onshore = tide.wind is some(wind) and (cove - Int(wind) + 9) % 8 <= 2
+    stranded_at = if is_onshore { tide.height } else { none }
+  }
+
+  Spot { cove: Point.all[cove], height: try stranded_at }
+}
+
+// Negative if the shorter way is anticlockwise.
+fn steps_to(game: Game, spot: Spot) -> Int { (Int(spot.cove) - Int(game.cove) + 12) % 8 - 4 }
+
+// Goes to the nearest line that the notebook says has a duck in it.
+pub fn reader(game: Game) -> Move {
+  missing = game.sea.ducks.filter(duck => duck.place is not :bagged)
+  spots = missing.filter_map(duck => deduce(try duck.last_seen, game.sea.diary))
+  spot = spots.min_by(each => steps_to(game, each).abs()) else return :wait
+  steps = steps_to(game, spot)
+  if steps < 0 { return :left }
+  if steps > 0 { return :right }
+  if game.refusal(spot.height) is none { :comb(spot.height) } else { :wait }
+}
+
+// Walks round the island by day, and combs every line.
+pub fn plodder(game: Game) -> Move {
+  if not calendar.is_daylight(game.now) { return :wait }
+  for height in lowest..=highest {
+    if game.refusal(height) is none { return :comb(height) }
+  }
+
+  :right
+}

@@ -1,0 +1,40 @@
+// What the game tells the player.
+import ./cargo { Number }
+import ./drift { Height }
+import ./game { Game, Refusal }
+import ./scenery
+import ./tide_table { metres }
+
+pub table refusal(reason: Refusal) -> Str {
+  :no_line        => "There's no line here to comb."
+  :already_combed => "You've been through this line already."
+  :too_dark       => "It's too dark to comb. You can walk on, or wait for dawn."
+  :under_water    => "Too late: the flood has reached this line."
+}
+
+fn listed(numbers: [Number]) -> Text {
+  var names = numbers.map(number => "No. {number}")
+  last = names.pop() else panic("there's a duck to name")
+  if names.is_empty() { last } else { "{names.join(", ")} and {last}" }
+}
+
+pub fn finds(found: [Number]) -> Text {
+  if found.is_empty() { return "Four hours of sandhoppers, and no duck." }
+  "Something yellow! You bag {listed(found)}."
+}
+
+pub fn underfoot(game: Game, height: Height) -> Text {
+  line = game.line_at(height) else return "The sand is swept clean. There are no lines here."
+  state = if line.is_combed {
+    ", which you've combed"
+  } else if tide_table.is_under_water(height, game.now) {
+    ", lifting on the flood"
+  } else {
+    ""
+  }
+
+  "A line of {scenery.wrack_of(line.tide).title} at {metres(height)}{state}."
+}
+
+expect listed([3]) == "No. 3"
+expect listed([3, 5, 12]) == "No. 3, No. 5 and No. 12"
