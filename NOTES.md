@@ -5,7 +5,7 @@
   see afloat, and the player traces each one forward from its report.
 - Does a tide strand *everything* that floats off a windward beach? Here, only what has come
   inshore. The cargo starts miles out and circles a mile closer with each tide, or it would all
-  land in the first day or two.
+  land in the first day or two. It crosses the last mile only off a cove that's out of the wind.
 - The spec has no way to lose and doesn't ask for saving, so there's no deadline and no saved game.
 
 ## Rules that must always hold

@@ -1,10 +1,15 @@
 // A game, and what the player is looking at.
 import ./drift { Height, highest }
 import ./game { Direction, Game }
+import ./notebook { Notebook }
 import ./words
+
+pub type Page = beach | notebook
 
 pub data App {
   game: Game,
+  page: Page = :beach,
+  notebook: Notebook = Notebook {},
   // The line that the player is beside. Moving between a cove's lines takes no time.
   standing: Height = highest,
   // What came of the last action.
@@ -16,6 +21,11 @@ pub fn App.new(seed: Int) -> App {
   var app = App { game: Game(seed) }
   app.step_to_nearest(_ => true)
   app
+}
+
+pub fn App.open_notebook(edit self) {
+  @notebook.open(@game.sea)
+  @page = :notebook
 }
 
 // Moves to the nearest line whose height is allowed, if there is one.

@@ -37,12 +37,15 @@ pub fn Place.after(self, tide: Tide) -> Place {
     }
   }
 
+  // Nothing is left floating just off a beach that faces the wind.
+  claim if result is :afloat(cove, 0) { not faces(cove, tide.wind) }
+
   // The sea neither fills the bag nor robs it.
   claim (result is :bagged) == (self is :bagged)
 
   match self {
     :afloat(cove, 0) => carried(cove, tide)
-    :afloat(cove, miles_out) => :afloat(cove.turned(tide.current), miles_out - 1)
+    :afloat(cove, miles_out) => circled(cove, miles_out, tide)
     :ashore(cove, height) if tide.reaches(height) => carried(cove, tide)
     :ashore(_, _) | :bagged => self
   }
@@ -54,6 +57,13 @@ spec fn is_loose(place: Place, cove: Cove, tide: Tide) -> Bool {
     :ashore(on, height) => on == cove and height <= tide.height
     :bagged => false
   }
+}
+
+// The last mile is only crossed in the island's lee. Otherwise a duck could be sighted afloat just
+// where the notebook says that everything was stranded.
+fn circled(from: Cove, miles_out: Size, tide: Tide) -> Place {
+  cove = from.turned(tide.current)
+  :afloat(cove, if miles_out == 1 and faces(cove, tide.wind) { 1 } else { miles_out - 1 })
 }
 
 fn carried(from: Cove, tide: Tide) -> Place {

@@ -19,7 +19,8 @@ test "one tide can lift a thing and strand it again, higher up" {
   expect Place.ashore(:east, 31).after(Tide { ..easterly, current: 0 }) == :ashore(:east, 36)
 }
 
-test "a thing far out circles closer, and can't land on the tide that brings it inshore" {
+test "a thing far out circles closer, and comes inshore only in the lee" {
   expect Place.afloat(:north, 5).after(Tide { ..easterly, current: -1 }) == :afloat(:north_west, 4)
-  expect Place.afloat(:north, 1).after(easterly) == :afloat(:north_east, 0)
+  expect Place.afloat(:north, 1).after(easterly) == :afloat(:north_east, 1)
+  expect Place.afloat(:south, 1).after(easterly) == :afloat(:south_west, 0)
 }

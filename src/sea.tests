@@ -2,10 +2,10 @@ import ./cargo { Sighting }
 
 const calm = Tide { height: 30, wind: none, current: 0 }
 
-// Each duck starts off the north cove, as many miles out as its number.
+// Each duck starts off the north cove, two miles behind the one before.
 fn in_single_file() -> Sea {
   var starts = [Start { off: :north, miles_out: 1 }; full_set]
-  for at in 0..full_set { starts[at] = Start { off: :north, miles_out: at + 1 } }
+  for at in 0..full_set { starts[at] = Start { off: :north, miles_out: 2 * at + 1 } }
   Sea(starts)
 }
 
@@ -14,7 +14,11 @@ fn northerly(height: Height) -> Tide { Tide { height, wind: :north, current: 0 }
 // Returns a sea whose falling tides have left ducks 1 to 3 on the north beach, one below another.
 fn after_falling_tides() -> Sea {
   var sea = in_single_file()
-  for height in [42, 40, 38, 36] { sea.high_tide(northerly(height), :south) }
+  for height in [40, 38, 36] {
+    sea.high_tide(calm, :south)
+    sea.high_tide(northerly(height), :south)
+  }
+
   sea
 }
 
@@ -54,15 +58,15 @@ fn heights_on(sea: Sea, cove: Cove) -> List<Height> {
 
 test "each tide leaves a line on the three windward beaches" {
   sea = after_falling_tides()
-  expect heights_on(sea, each(:north_west, :north, :north_east)) == [42, 40, 38, 36]
-  expect sea.lines.size == 12
+  expect heights_on(sea, each(:north_west, :north, :north_east)) == [40, 38, 36]
+  expect sea.lines.size == 9
 }
 
 test "a tide sweeps the lines that it reaches, even on a sheltered beach" {
   var sea = after_falling_tides()
   sea.high_tide(Tide { height: 38, wind: :east, current: 0 }, :south)
-  expect heights_on(sea, :north) == [42, 40]
-  expect sea.lines.get(Spot { cove: :north_east, height: 38 }) == Line { tide: 4 }
+  expect heights_on(sea, :north) == [40]
+  expect sea.lines.get(Spot { cove: :north_east, height: 38 }) == Line { tide: 6 }
 }
 
 test "combing bags the ducks in that line alone, once" {
@@ -81,5 +85,5 @@ test "a new line where a combed one lay is uncombed, and the bag is safe from th
 
   sea.high_tide(northerly(38), :north)
   expect sea.lines.get(spot)?.is_combed == false and sea.bagged_count() == 1
-  expect sea.comb(spot) == [3, 4]
+  expect sea.comb(spot) == [3]
 }

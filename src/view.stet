@@ -6,12 +6,14 @@ import ./beach
 import ./calendar
 import ./game { Game }
 import ./island { cove_name }
+import ./notebook_page
 import ./paint { duck_yellow, ink, paper }
 import ./tide_table
 import ./words
 
 const min_columns = 80
 const min_rows = 24
+const bar_rows = 4  // the title bar and the footer
 const wave_period = 600ms
 
 pub fn show(edit app: App) {
@@ -21,7 +23,10 @@ pub fn show(edit app: App) {
         "The island needs a terminal of {min_columns} by {min_rows}. Enlarge this one, or press Ctrl-C to leave."
       )
     } else {
-      beach_page(edit app)
+      match app.page {
+        :beach => show_beach(edit app)
+        :notebook => show_notebook(edit app, rows - bar_rows)
+      }
     }
   })
 }
@@ -31,7 +36,7 @@ fn is_either_pressed(key: Key, letter: Char) -> Bool {
   ui.is_pressed(key) or ui.is_pressed(:char(letter))
 }
 
-fn beach_page(edit app: App) {
+fn show_beach(edit app: App) {
   title_bar(app.game)
   ui.canvas((edit frame) => beach.draw(edit frame, app.game, app.standing, app.beat))
   footer(words.underfoot(app.game, app.standing), app.news, [
@@ -39,6 +44,7 @@ fn beach_page(edit app: App) {
     ("↑↓", "line"),
     ("space", "comb 4h"),
     ("w", "wait"),
+    ("n", "notebook"),
     ("q", "quit"),
   ])
 
@@ -48,8 +54,36 @@ fn beach_page(edit app: App) {
   if is_either_pressed(:down, 'j') { app.step_down() }
   if ui.is_pressed(:char(' ')) { app.comb() }
   if ui.is_pressed(:char('w')) { app.wait() }
+  if ui.is_pressed(:char('n')) { app.open_notebook() }
   if ui.is_pressed(:char('q')) { ui.quit() }
   if ui.every("waves", wave_period) { app.beat += 1 }
+}
+
+fn show_notebook(edit app: App, rows: Size) {
+  sea = app.game.sea
+  edit book = app.notebook
+
+  // This is outside any handler, since a resize can hide the cursor too.
+  book.scroll_to_cursor(rows - notebook_page.heading_rows, sea)
+  title_bar(app.game)
+  ui.canvas((edit frame) => notebook_page.draw(edit frame, book, sea))
+  footer(words.report(book.following, sea), words.entry(book.cursor, sea), [
+    ("←↓↑→", "trace"),
+    ("tab", "next duck"),
+    ("space", "pencil in"),
+    ("s", "sighting"),
+    ("n", "close"),
+  ])
+
+  if is_either_pressed(:left, 'h') { book.move_across(:anticlockwise) }
+  if is_either_pressed(:right, 'l') { book.move_across(:clockwise) }
+  if is_either_pressed(:up, 'k') { book.move_down(-1, sea) }
+  if is_either_pressed(:down, 'j') { book.move_down(1, sea) }
+  if ui.is_pressed(:tab) { book.follow_next(sea) }
+  if ui.is_pressed(:tab, mods: :shift) { book.follow_previous(sea) }
+  if ui.is_pressed(:char(' ')) { book.toggle_mark() }
+  if ui.is_pressed(:char('s')) { book.back_to_sighting(sea) }
+  if is_either_pressed(:escape, 'n') or ui.is_pressed(:char('q')) { app.page = :beach }
 }
 
 fn title_bar(game: Game) {

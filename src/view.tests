@@ -1,5 +1,6 @@
 // A Session runs the view with no terminal.
 import ./drift { highest, lowest }
+import ./island { Point, faces }
 
 fn press(edit app: App, keys: Str, size: (Int, Int) = (80, 24)) -> Text {
   var session = ui.Session.new(size)
@@ -7,7 +8,7 @@ fn press(edit app: App, keys: Str, size: (Int, Int) = (80, 24)) -> Text {
   session.render((edit provider) => with ui.View = edit provider { show(edit app) }).text()
 }
 
-fn on_the_beach() -> App { App(1) }
+fn on_the_beach(seed: Int = 1) -> App { App(seed) }
 
 fn row_with(screen: Str, start: Str) -> Text {
   screen.lines().first_where(line => line.starts_with(start)) else panic("no {start} in {screen}")
@@ -56,4 +57,32 @@ test "a terminal that's too small says so, and no time passes" {
   var app = on_the_beach()
   expect press(edit app, "w", each((79, 24), (80, 23))).contains("80 by 24")
   expect app.game.now == on_the_beach().game.now
+}
+
+test "the notebook shows each tide's height, wind, current and windward coves" (seed: Int) {
+  var app = on_the_beach(seed)
+  screen = press(edit app, "n" + "k".repeat(20), (80, 30))
+  for number, tide in app.game.sea.diary {
+    row = screen.lines()[3 + number]
+    [_, _, _, height, _, _, wind, current, ..] = row.words().list() else panic("a short row")
+    expect height == "{tide.height / 10}.{tide.height % 10}"
+    expect wind == (tide.wind?.letters else "calm")
+    expect current.count("→") - current.count("←") == tide.current
+    for cove in Point.all {
+      expect (row.char_list().get(49 + 4 * Int(cove)) == '≈') == faces(cove, tide.wind)
+    }
+  }
+
+  expect screen.lines()[3 + app.game.sea.diary.size].contains("the next tide")
+}
+
+test "Tab and Shift-Tab put the cursor on each sighting, and reading takes no time" {
+  var app = on_the_beach()
+  first = press(edit app, "n")
+  expect first.contains("saw No. 1 off") and first.contains("[ 1 ]")
+  expect press(edit app, "\t").contains("[ 2 ]")
+  expect press(edit app, "\x1b[Z") == first
+  expect press(edit app, "j ").contains("[ 1?]") and press(edit app, "s").contains("[ 1 ]")
+  screen = press(edit app, each("n", "\x1b"))
+  expect screen.contains("Wed 10, 08:00") and screen.contains("A line of")
 }

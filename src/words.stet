@@ -1,8 +1,12 @@
 // What the game tells the player.
+import ./calendar
 import ./cargo { Number }
 import ./drift { Height }
 import ./game { Game, Refusal }
+import ./island { cove_name }
+import ./notebook { Cell }
 import ./scenery
+import ./sea { Sea }
 import ./tide_table { metres }
 
 pub table refusal(reason: Refusal) -> Str {
@@ -34,6 +38,26 @@ pub fn underfoot(game: Game, height: Height) -> Text {
   }
 
   "A line of {scenery.wrack_of(line.tide).title} at {metres(height)}{state}."
+}
+
+const witnesses = ["The ferryman", "A crabber", "The vicar", "The postwoman", "A diver"]
+
+pub fn report(following: Number?, sea: Sea) -> Text {
+  number = following else return "Nobody has seen the missing ducks yet. They're still far out."
+  seen = sea.duck(number).last_seen else panic("only a sighted duck is followed")
+  witness = witnesses[(seen.tide + Int(seen.cove)) % witnesses.size]
+  date = calendar.date(tide_table.time_of(seen.tide))
+  "{witness} saw No. {number} off {cove_name(seen.cove)} on {date}."
+}
+
+pub fn entry(cell: Cell, sea: Sea) -> Text {
+  cove = cove_name(cell.cove)
+  if cell.tide >= sea.diary.size {
+    return "This tide is still to come, and nobody knows its weather."
+  }
+
+  spot = cell.spot(sea) else return "No wind blew onto {cove}, so anything off it stayed afloat."
+  "The wind blew onto {cove}, and this tide left a line at {metres(spot.height)}."
 }
 
 expect listed([3]) == "No. 3"

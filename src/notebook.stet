@@ -1,0 +1,96 @@
+// The player's place in the notebook, and their pencil marks. Nothing here says if a mark is right.
+import ./cargo { Number, Sighting }
+import ./game { Direction }
+import ./island { Cove, faces }
+import ./sea { Sea, Spot }
+
+// The printed tide table runs this many tides ahead, which reaches the next springs.
+const tides_ahead = 29
+
+// The notebook has a row for each tide, and a column for each cove.
+pub data Cell { tide: Size, cove: Cove }
+
+pub data Notebook {
+  following: Number? = none,
+  cursor: Cell = Cell { tide: 0, cove: :north },
+  top_row: Size = 0,
+  marks: Map<Number, Cell> = Map(),
+}
+
+pub fn row_count(sea: Sea) -> Size { sea.diary.size + tides_ahead }
+
+// Returns where the tide in this cell left a line, if it did.
+pub fn Cell.spot(self, sea: Sea) -> Spot? {
+  tide = try sea.diary.get(@tide)
+  if faces(@cove, tide.wind) { Spot { cove: @cove, height: tide.height } } else { none }
+}
+
+pub fn cell_of(seen: Sighting) -> Cell { Cell { tide: seen.tide, cove: seen.cove } }
+
+// Returns the last sighting of each duck that's still missing, in order of number.
+pub fn leads(sea: Sea) -> Map<Number, Sighting> {
+  missing = sea.ducks.filter(duck => duck.place is not :bagged)
+  Map.of_pairs(missing.filter_map(duck => (duck.number, try duck.last_seen)))
+}
+
+// A mark no longer counts once its duck has been bagged, or seen at a later tide.
+pub fn Notebook.mark(self, number: Number, sea: Sea) -> Cell? {
+  mark = try @marks.get(number)
+  if mark.tide >= (try leads(sea).get(number)).tide { mark } else { none }
+}
+
+// Puts the cursor on the followed duck's mark, or else on its sighting.
+fn Notebook.follow(edit self, duck: Number?, sea: Sea) {
+  @following = duck
+  @back_to_sighting(sea)
+  if duck is some(number) and @mark(number, sea) is some(mark) { @cursor = mark }
+
+  // What matters is what happened next, so show as much of that as will fit.
+  @top_row = max(@cursor.tide - 1, 0)
+}
+
+pub fn Notebook.back_to_sighting(edit self, sea: Sea) {
+  number = @following else return
+  if leads(sea).get(number) is some(seen) { @cursor = cell_of(seen) }
+}
+
+pub fn Notebook.follow_next(edit self, sea: Sea) {
+  numbers = leads(sea).keys()
+  later = numbers.filter(number => @following is some(current) and number > current)
+  @follow(later.first() else numbers.first(), sea)
+}
+
+pub fn Notebook.follow_previous(edit self, sea: Sea) {
+  numbers = leads(sea).keys()
+  earlier = numbers.filter(number => @following is some(current) and number < current)
+  @follow(earlier.last() else numbers.last(), sea)
+}
+
+// The notebook opens where it was left, unless that duck has been found since.
+pub fn Notebook.open(edit self, sea: Sea) {
+  if not (@following is some(number) and leads(sea).has(number)) { @follow_next(sea) }
+}
+
+pub fn Notebook.move_across(edit self, direction: Direction) {
+  @cursor.cove = @cursor.cove.turned(direction.steps)
+}
+
+pub fn Notebook.move_down(edit self, rows: Int, sea: Sea) {
+  @cursor.tide = (@cursor.tide + rows).clamp(0, row_count(sea) - 1)
+}
+
+pub fn Notebook.scroll_to_cursor(edit self, rows_shown: Size, sea: Sea) {
+  rows_below = 3
+  near_cursor = @top_row.clamp(@cursor.tide + rows_below + 1 - rows_shown, @cursor.tide)
+  @top_row = near_cursor.clamp(0, max(row_count(sea) - rows_shown, 0))
+}
+
+// Pencils the followed duck in at the cursor, or rubs it out if it's there already.
+pub fn Notebook.toggle_mark(edit self) {
+  number = @following else return
+  if @marks.get(number) == @cursor {
+    _ = @marks.swap_remove(number)
+  } else {
+    @marks[number] = @cursor
+  }
+}

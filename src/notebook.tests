@@ -1,0 +1,60 @@
+import ./cargo { full_set }
+import ./drift { Tide }
+import ./sea { Start }
+
+const calm = Tide { height: 35, wind: none, current: 0 }
+
+// Ducks 3 and 8 came inshore off the north cove at tide 0, and tide 1 stranded them.
+fn two_ashore() -> Sea {
+  var starts = [Start { off: :north, miles_out: 99 }; full_set]
+  for at in [2, 7] { starts[at] = Start { off: :north, miles_out: 1 } }
+  var sea = Sea(starts)
+  sea.high_tide(calm, :south)
+  sea.high_tide(Tide { ..calm, wind: :north }, :south)
+  sea
+}
+
+fn with_a_mark(sea: Sea) -> Notebook {
+  var book = Notebook {}
+  book.open(sea)
+  book.move_down(1, sea)
+  book.toggle_mark()
+  book
+}
+
+test "following goes round the sighted ducks, and returns to a duck's mark" {
+  sea = two_ashore()
+  var book = with_a_mark(sea)
+  book.follow_previous(sea)
+  expect book.following == 8 and book.cursor.tide == 0
+  book.follow_next(sea)
+  expect book.following == 3 and book.cursor.spot(sea) == Spot { cove: :north, height: 35 }
+  book.toggle_mark()
+  expect book.mark(3, sea) is none
+}
+
+test "a later sighting replaces a mark" {
+  var sea = two_ashore()
+  book = with_a_mark(sea)
+  sea.high_tide(calm, :south)
+  expect book.mark(3, sea) is not none
+  sea.high_tide(calm, :north)
+  expect book.mark(3, sea) is none
+}
+
+test "with every sighted duck in the bag, there's none to follow" {
+  var sea = two_ashore(), book = with_a_mark(sea)
+  _ = sea.comb(Spot { cove: :north, height: 35 })
+  book.open(sea)
+  expect book.following is none and book.mark(3, sea) is none
+}
+
+test "the cursor stays on the page, and in sight" (moves: List<i8>) {
+  sea = two_ashore()
+  var book = Notebook {}
+  for rows in moves {
+    book.move_down(rows, sea)
+    book.scroll_to_cursor(18, sea)
+    expect book.top_row <= book.cursor.tide < book.top_row + 18 <= row_count(sea)
+  }
+}

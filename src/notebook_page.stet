@@ -1,0 +1,112 @@
+// Draws the tide table and the weather diary side by side, with a grid for tracing ducks.
+import extra/tui { Frame }
+import ./calendar
+import ./cargo { Number }
+import ./drift { Current, lowest }
+import ./island { Point }
+import ./notebook { Cell, Notebook, cell_of, leads }
+import ./paint { Rgb, deep, duck_yellow, faded, foam, ink, paper, rgb, scarlet, shallows }
+import ./sea { Sea }
+import ./tide_table { height_of, time_of }
+
+pub const heading_rows = 2
+const height_column = 15
+const bar_column = 21
+const wind_column = 36
+const current_column = 42
+const grid_column = 47
+const cell_width = 4
+
+const weed = rgb(0xc5d3a0)
+
+pub fn draw(edit frame: Frame, book: Notebook, sea: Sea) {
+  paint.fill(edit frame, paper)
+  draw_tabs(edit frame, book, sea)
+  draw_headings(edit frame)
+  end = min(book.top_row + frame.rows - heading_rows, notebook.row_count(sea))
+  for tide in book.top_row..end {
+    draw_row(edit frame, heading_rows + tide - book.top_row, tide, book, sea)
+  }
+}
+
+fn draw_tabs(edit frame: Frame, book: Notebook, sea: Sea) {
+  frame.put(1, 0, "Ducks sighted ", ink.on(paper))
+  for number, _ in leads(sea) {
+    color = if book.following == number { duck_yellow } else { paper }
+    frame.append(" {number} ", ink.on(color, bold: book.following == number))
+  }
+}
+
+fn draw_headings(edit frame: Frame) {
+  style = foam.on(deep, bold: true)
+  frame.put(0, 1, " High tide".pad_end(frame.columns), style)
+  frame.put(height_column, 1, "Height", style)
+  frame.put(wind_column - 1, 1, "Wind Current", style)
+  for cove in Point.all {
+    frame.put(cell_column(cove) + 1, 1, cove.letters.pad_start(2), style)
+  }
+}
+
+fn cell_column(cove: Point) -> Int { grid_column + cell_width * Int(cove) }
+
+table arrows(current: Current) -> Str {
+  -1 => "←"
+  0  => "·"
+  1  => "→"
+  2  => "→→"
+}
+
+fn draw_row(edit frame: Frame, row: Int, tide: Size, book: Notebook, sea: Sea) {
+  page = if tide == book.cursor.tide { paper.toward(duck_yellow, 25) } else { paper }
+  text = if tide < sea.diary.size { ink } else { faded }
+  time = time_of(tide)
+  when = " {calendar.date(time).pad_end(6)} {calendar.clock(time)}"
+  frame.put(0, row, when.pad_end(frame.columns), text.on(page))
+  frame.put(height_column, row, tide_table.metres(height_of(tide)), text.on(page))
+
+  // The later tides that would reach the cursor's line stand out.
+  is_threat = tide > book.cursor.tide and height_of(tide) >= height_of(book.cursor.tide)
+  (glyph, color) = if is_threat { ("■", scarlet) } else { ("▪", shallows) }
+  frame.put(bar_column, row, glyph.repeat(height_of(tide) - lowest + 1), color.on(page))
+
+  weather = sea.diary.get(tide) else {
+    if tide == sea.diary.size { frame.put(wind_column, row, "the next tide", faded.on(page)) }
+    return
+  }
+
+  frame.put(wind_column, row, weather.wind?.letters else "calm", text.on(page))
+  frame.put(current_column, row, arrows(weather.current), deep.on(page, bold: true))
+  for cove in Point.all {
+    draw_cell(edit frame, row, Cell { tide, cove }, page, book, sea)
+  }
+}
+
+// Names the followed duck if it's one of these, or else the first. A ? marks a guess, and a + says
+// that there are more.
+fn label(numbers: [Number], cell: Cell, book: Notebook, sea: Sea) -> Text? {
+  shown = try (numbers.first_where(number => number == book.following) else numbers.first())
+  is_guess = book.mark(shown, sea) == cell
+  "{shown}".pad_start(2) + if numbers.size > 1 { "+" } else if is_guess { "?" } else { " " }
+}
+
+fn draw_cell(edit frame: Frame, row: Int, cell: Cell, page: Rgb, book: Notebook, sea: Sea) {
+  var here = List<Number>()
+  for number, seen in leads(sea) {
+    if cell_of(seen) == cell or book.mark(number, sea) == cell { here.push(number) }
+  }
+
+  is_windward = cell.spot(sea) is not none
+  is_followed = here.any(number => number == book.following)
+  under = if is_followed { duck_yellow } else if is_windward { weed } else { page }
+  column = cell_column(cell.cove)
+  if label(here, cell, book, sea) is some(text) {
+    frame.put(column + 1, row, text, ink.on(under, bold: true))
+  } else {
+    frame.put(column + 1, row, if is_windward { "≈≈≈" } else { " · " }, faded.on(under))
+  }
+
+  if cell == book.cursor {
+    frame.put(column, row, "[", foam.on(scarlet, bold: true))
+    frame.put(column + cell_width, row, "]", foam.on(scarlet, bold: true))
+  }
+}
