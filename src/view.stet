@@ -8,6 +8,7 @@ import ./game { Game }
 import ./island { cove_name }
 import ./notebook_page
 import ./paint { duck_yellow, ink, paper }
+import ./sidebar
 import ./tide_table
 import ./words
 
@@ -38,7 +39,13 @@ fn is_either_pressed(key: Key, letter: Char) -> Bool {
 
 fn show_beach(edit app: App) {
   title_bar(app.game)
-  ui.canvas((edit frame) => beach.draw(edit frame, app.game, app.standing, app.beat))
+  ui.row(() => {
+    ui.canvas((edit frame) => beach.draw(edit frame, app.game, app.standing, app.beat))
+    ui.canvas(width: :fixed(sidebar.columns), (edit frame) => {
+      sidebar.draw(edit frame, app.game, app.notebook)
+    })
+  })
+
   footer(words.underfoot(app.game, app.standing), app.news, [
     ("←→", "walk 1h"),
     ("↑↓", "line"),

@@ -86,3 +86,24 @@ test "Tab and Shift-Tab put the cursor on each sighting, and reading takes no ti
   screen = press(edit app, each("n", "\x1b"))
   expect screen.contains("Wed 10, 08:00") and screen.contains("A line of")
 }
+
+test "the sidebar shows where the player is, and gives no duck away" (seed: Int) {
+  var app = on_the_beach(seed)
+  screen = press(edit app, "l")
+  expect screen.contains("[SE]") and screen.contains("In the bag: 0 of 12")
+  for duck in app.game.sea.ducks {
+    expect screen.contains(
+      "{duck.number} {if duck.last_seen is none { "no word" } else { "sighted" }}"
+    )
+  }
+}
+
+test "a pencil mark is listed by the beach, until its duck is bagged or its line is swept" {
+  var app = on_the_beach()
+
+  // No. 1 landed in the south-east, but the next tide was just as high, and took it two coves on.
+  expect press(edit app, "njljl n").contains("1 swept!")
+  expect press(edit app, "njll n").contains("1 SW 3.6 m?")
+  (keys, note) = each(("lll ", "1 ✓ bagged"), ("wwwwwwwwwwwwww", "1 swept!"))
+  expect press(edit app, keys).contains(note)
+}
