@@ -2,6 +2,7 @@
 import extra/tui { Frame }
 import ./calendar { Time, dawn, day, dusk, hour }
 import ./drift { Height, highest, lowest }
+import ./flotsam { Kind }
 import ./game { Game }
 import ./island { cove_name }
 import ./paint { Rgb, deep, foam, grass, ink, paper, scarlet, rgb, shallows, texture }
@@ -13,6 +14,7 @@ const line_rows = highest - lowest + 1
 const landmark_rows = 3
 const sea_rows = 2
 const staff_columns = 5
+const flotsam_column = 16
 pub const min_rows = landmark_rows + line_rows + sea_rows + 1
 
 const rock = rgb(0x5f5b57)
@@ -131,6 +133,13 @@ fn draw_line(edit frame: Frame, row: Int, game: Game, height: Height, line: Line
 
   for column in 0..frame.columns {
     frame.put(column, row, texture(glyphs, 8 * line.tide + Int(game.cove), column), style)
+  }
+
+  // Each kind has its own place along the line, so none hides another.
+  for kind in game.flotsam_at(height) {
+    (picture, paintwork) = scenery.picture(kind)
+    column = flotsam_column + Int(kind) * ((frame.columns - flotsam_column - 3) / Kind.all.size)
+    frame.put(column, row, " {picture} ", lit(paintwork, game.now).on(under, bold: true))
   }
 }
 

@@ -1,21 +1,25 @@
 // One numbered duck, and what the islanders have seen of it.
 import ./drift { Place, Tide }
+import ./flotsam { Flotsam, Kind }
 import ./island { Cove }
 
 pub const full_set = 12
 pub type Number = Int where 1 <= it <= full_set
 
 // The duck was afloat off this cove just after this tide.
-pub data Sighting { tide: Size, cove: Cove }
+pub data Sighting { tide: Size, cove: Cove, beside: Kind? = none }
+
+// What the islanders can see just after a tide. One of them is watching the water off `lookout`.
+pub data Watch { tide: Size, lookout: Cove, flotsam: List<Flotsam> }
 
 pub data Duck { number: Number, place: Place, last_seen: Sighting? = none }
 
-// Returns the duck after the tide that's numbered `tide_number`. It's always noticed as it comes
-// inshore, and after that only if it floats past `lookout`.
-pub fn Duck.after(self, tide: Tide, tide_number: Size, lookout: Cove) -> Duck {
+// A duck is always noticed as it comes inshore, and after that only if it floats past the lookout.
+pub fn Duck.after(self, tide: Tide, watch: Watch) -> Duck {
   place = @place.after(tide)
-  if place is :afloat(cove, 0) and (@place.is_far_out() or cove == lookout) {
-    Duck { ..self, place, last_seen: Sighting { tide: tide_number, cove } }
+  if place is :afloat(cove, 0) and (@place.is_far_out() or cove == watch.lookout) {
+    beside = watch.flotsam.first_where(thing => thing.place == place)?.kind
+    Duck { ..self, place, last_seen: Sighting { tide: watch.tide, cove, beside } }
   } else {
     Duck { ..self, place }
   }
@@ -33,8 +37,8 @@ pub spec fn is_traceable(duck: Duck, diary: [Tide]) -> Bool {
   seen.tide < diary.size and (duck.place is :bagged or duck.place == traced(seen, diary))
 }
 
-pub proof fn stays_traceable(duck: Duck, diary: [Tide], tide: Tide, number: Size, lookout: Cove) {
-  require is_traceable(duck, diary), number == diary.size
+pub proof fn stays_traceable(duck: Duck, diary: [Tide], tide: Tide, watch: Watch) {
+  require is_traceable(duck, diary), watch.tide == diary.size
 
-  claim is_traceable(duck.after(tide, number, lookout), diary + [tide])
+  claim is_traceable(duck.after(tide, watch), diary + [tide])
 }

@@ -3,6 +3,7 @@ import random
 import ./calendar { Time, day, hour }
 import ./cargo { Number, full_set }
 import ./drift { Height }
+import ./flotsam { Flotsam, Kind }
 import ./island { Cove, Point }
 import ./sea { Line, Sea, Spot, Start }
 import ./tide_table
@@ -17,6 +18,9 @@ const arrival = 9 * day + 8 * hour
 // Most ducks come inshore on the falling tides before the ferry lands. If many came later, a good
 // player would wait for them while a blind one caught up.
 const distances: [Size; full_set] = [5, 7, 8, 9, 10, 11, 12, 13, 14, 16, 19, 21]
+
+// This many ducks set out beside something big, which makes them easier to find.
+const escorted_ducks = 2
 
 pub table Direction | steps: Int {
   clockwise         | 1
@@ -54,7 +58,14 @@ fn spill(seed: Int) -> Sea {
   var starts = [Start { off: :north, miles_out: 1 }; full_set]
   for at, miles_out in distances { starts[at] = Start { off: any_cove(edit rng), miles_out } }
   rng.shuffle(edit starts)
-  Sea(starts)
+
+  var things = List<Flotsam>()
+  for at, kind in rng.sample(Kind.all, Kind.all.size) {
+    off = if at < escorted_ducks { starts[at].off } else { any_cove(edit rng) }
+    things.push(Flotsam { kind, place: :afloat(off, starts[at].miles_out) })
+  }
+
+  Sea(starts, things)
 }
 
 // Random numbers are only drawn for tides, so nothing that the player does changes the weather.
@@ -87,6 +98,10 @@ pub fn Game.line_at(self, height: Height) -> Line? { @sea.lines.get(Spot { cove:
 // Returns the heights of this cove's lines, from the lowest.
 pub fn Game.line_heights(self) -> List<Height> {
   @sea.lines.keys().filter(spot => spot.cove == @cove).map(spot => spot.height).sorted()
+}
+
+pub fn Game.flotsam_at(self, height: Height) -> List<Kind> {
+  flotsam.kinds_at(:ashore(@cove, height), @sea.flotsam)
 }
 
 pub fn Game.refusal(self, height: Height) -> Refusal? {

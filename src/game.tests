@@ -95,3 +95,16 @@ test "reading is more than twice as quick as combing every line" {
 
   expect 2 * reading < plodding
 }
+
+test "a duck stays with whatever it was seen beside" (seed: Int) {
+  var game = Game(seed)
+  for _ in 0..60 {
+    game.wait()
+    for duck in game.sea.ducks {
+      kind = duck.last_seen?.beside else continue
+      expect game.sea.flotsam.has(Flotsam { kind, place: duck.place })
+    }
+  }
+
+  expect game.sea.ducks.count(duck => duck.last_seen?.beside is not none) >= 2
+}

@@ -1,4 +1,5 @@
 // What makes each cove, and each tide's debris, look like itself.
+import ./flotsam { Kind }
 import ./island { Cove }
 import ./paint { Rgb, rgb }
 
@@ -31,6 +32,15 @@ pub table Wrack | title: Str      | glyphs: Str | color: Rgb {
   bladderwrack  | "bladderwrack"  | "%%∞∞&o°~"  | rgb(0x4d4a10)
   shells        | "mussel shells" | "●•◖◗∙()•"  | rgb(0x2c3560)
   dulse         | "red dulse"     | "≈~¥*ж≈~"   | rgb(0x80222e)
+}
+
+pub table picture(kind: Kind) -> (Str, Rgb) {
+  :buoy     => ("◀█▶", rgb(0xf26a10))
+  :crate    => ("[#]", rgb(0x8a4f14))
+  :lifebelt => ("(O)", rgb(0xe0245e))
+  :oar      => ("──■", rgb(0x8a4f14))
+  :barrel   => ("▐█▌", rgb(0x1c5fd4))
+  :bottle   => ("■■╸", rgb(0x0c9448))
 }
 
 pub fn wrack_of(tide: Size) -> Wrack { Wrack.all[tide % Wrack.all.size] }

@@ -1,7 +1,8 @@
 // Everything that the tides move, and the diary of those tides. The claims here hold for any
 // weather, since the caller supplies it.
 import ./drift { Height, Place, Tide }
-import ./cargo { Duck, Number, full_set, is_traceable, stays_traceable }
+import ./cargo { Duck, Number, Watch, full_set, is_traceable, stays_traceable }
+import ./flotsam { Flotsam }
 import ./island { Cove, Point, faces }
 
 // Where a thing is floating when the diary begins.
@@ -16,6 +17,7 @@ pub type Sea {
   // Every high tide since the spill, in order.
   pub readonly diary: List<Tide> = [],
   pub readonly ducks: List<Duck>,
+  pub readonly flotsam: List<Flotsam>,
   pub readonly lines: Map<Spot, Line> = Map(),
 }
   // Each numbered duck exists exactly once.
@@ -33,13 +35,13 @@ spec fn can_be_found(place: Place, lines: Map<Spot, Line>) -> Bool {
   lines.get(Spot { cove, height }) is some(line) and not line.is_combed
 }
 
-pub fn Sea.new(starts: [Start; full_set]) -> Sea {
+pub fn Sea.new(starts: [Start; full_set], take flotsam: List<Flotsam> = []) -> Sea {
   ducks = List.filled_by(full_set, at => Duck {
     number: at + 1,
     place: :afloat(starts[at].off, starts[at].miles_out),
   })
 
-  Sea { ducks }
+  Sea { ducks, flotsam }
 }
 
 pub fn Sea.duck(self, number: Number) -> Duck { @ducks[number - 1] }
@@ -48,16 +50,17 @@ pub fn Sea.duck(self, number: Number) -> Duck { @ducks[number - 1] }
 pub fn Sea.high_tide(edit self, tide: Tide, lookout: Cove) {
   claim @diary == old @diary + [tide]
   claim every at, duck in @ducks { duck.place == (old @ducks)[at].place.after(tide) }
+  claim @flotsam.size == old @flotsam.size
+  claim every at, thing in @flotsam { thing.place == (old @flotsam)[at].place.after(tide) }
 
-  number = @diary.size
-  prove every duck in @ducks {
-    is_traceable(duck.after(tide, number, lookout), @diary + [tide])
-  } by {
-    stays_traceable(duck, @diary, tide, number, lookout)
+  @flotsam = @flotsam.map(thing => thing.after(tide))
+  watch = Watch { tide: @diary.size, lookout, flotsam: @flotsam }
+  prove every duck in @ducks { is_traceable(duck.after(tide, watch), @diary + [tide]) } by {
+    stays_traceable(duck, @diary, tide, watch)
   }
 
-  @ducks = @ducks.map(duck => duck.after(tide, number, lookout))
-  redraw_lines(edit @lines, tide, number)
+  @ducks = @ducks.map(duck => duck.after(tide, watch))
+  redraw_lines(edit @lines, tide, @diary.size)
   @diary.push(tide)
 }
 
@@ -90,7 +93,7 @@ pub fn Sea.comb(edit self, spot: Spot) -> List<Number> {
   }
 
   claim result == (old @ducks).filter(duck => duck.place == here).map(duck => duck.number)
-  claim @diary == old @diary
+  claim @diary == old @diary and @flotsam == old @flotsam
 
   place = Place.ashore(spot.cove, spot.height)
   found = @ducks.filter(duck => duck.place == place).map(duck => duck.number)

@@ -1,6 +1,7 @@
 // A Session runs the view with no terminal.
 import ./drift { highest, lowest }
 import ./island { Point, faces }
+import ./scenery
 
 fn press(edit app: App, keys: Str, size: (Int, Int) = (80, 24)) -> Text {
   var session = ui.Session.new(size)
@@ -26,9 +27,10 @@ test "every line is drawn beside its height, and no other row has debris" {
   var app = on_the_beach()
   screen = press(edit app, "l".repeat(each(0..8)), each((80, 24), (131, 47)))
   for height in lowest..=highest {
-    sand = row_with(screen, tide_table.metres(height)).char_list()[15..45].count(c => c == ' ')
+    cells = row_with(screen, tide_table.metres(height)).char_list()[15..45]
     if not tide_table.is_under_water(height, app.game.now) {
-      expect (sand < 10) == (app.game.line_at(height) is not none)
+      expect cells.any(cell => cell is not ' ' | '.' | '·')
+        == (app.game.line_at(height) is not none)
     }
   }
 }
@@ -48,7 +50,7 @@ test "up and down visit every line, and take no time" {
 test "space combs the line underfoot, and says why if it can't" {
   var app = on_the_beach()
   screen = press(edit app, " ")
-  expect screen.contains("You bag No. 10") and screen.contains("which you've combed")
+  expect screen.contains("You bag No. 10") and screen.contains(", combed.")
   expect press(edit app, " ").contains("this line already")
   expect press(edit app, "llkkkk ").contains("no duck") and app.game.combed_in_vain == 1
 }
@@ -106,4 +108,13 @@ test "a pencil mark is listed by the beach, until its duck is bagged or its line
   expect press(edit app, "njll n").contains("1 SW 3.6 m?")
   (keys, note) = each(("lll ", "1 ✓ bagged"), ("wwwwwwwwwwwwww", "1 swept!"))
   expect press(edit app, keys).contains(note)
+}
+
+test "what was seen beside a duck shows in its line" {
+  var app = on_the_beach()
+  kind = app.game.sea.duck(1).last_seen?.beside else panic("No. 1 has an escort")
+  expect press(edit app, "n").contains("beside {kind.title}")
+  screen = press(edit app, "nlll")
+  expect row_with(screen, "3.6 m").contains(scenery.picture(kind).0)
+  expect screen.contains("at 3.6 m with a")
 }

@@ -30,24 +30,31 @@ pub fn finds(found: [Number]) -> Text {
 pub fn underfoot(game: Game, height: Height) -> Text {
   line = game.line_at(height) else return "The sand is swept clean. There are no lines here."
   state = if line.is_combed {
-    ", which you've combed"
+    ", combed"
   } else if tide_table.is_under_water(height, game.now) {
-    ", lifting on the flood"
+    ", awash"
   } else {
     ""
   }
 
-  "A line of {scenery.wrack_of(line.tide).title} at {metres(height)}{state}."
+  things = match game.flotsam_at(height) {
+    [] => ""
+    [kind] => " with {kind.title}"
+    [kind, ..] => " with {kind.title} and more"
+  }
+
+  "A line of {scenery.wrack_of(line.tide).title} at {metres(height)}{things}{state}."
 }
 
-const witnesses = ["The ferryman", "A crabber", "The vicar", "The postwoman", "A diver"]
+const witnesses = ["The ferryman", "A crabber", "The vicar", "A painter", "A diver"]
 
 pub fn report(following: Number?, sea: Sea) -> Text {
   number = following else return "Nobody has seen the missing ducks yet. They're still far out."
   seen = sea.duck(number).last_seen else panic("only a sighted duck is followed")
   witness = witnesses[(seen.tide + Int(seen.cove)) % witnesses.size]
   date = calendar.date(tide_table.time_of(seen.tide))
-  "{witness} saw No. {number} off {cove_name(seen.cove)} on {date}."
+  company = if seen.beside is some(kind) { ", beside {kind.title}" } else { "" }
+  "{witness} saw No. {number} off {cove_name(seen.cove)} on {date}{company}."
 }
 
 pub fn entry(cell: Cell, sea: Sea) -> Text {
