@@ -4,11 +4,11 @@ import ./game { Direction, Game }
 import ./notebook { Notebook }
 import ./words
 
-pub type Page = beach | notebook
+pub type Page = rules | beach | notebook | leaving
 
 pub data App {
   game: Game,
-  page: Page = :beach,
+  page: Page = :rules,
   notebook: Notebook = Notebook {},
   // The line that the player is beside. Moving between a cove's lines takes no time.
   standing: Height = highest,
@@ -46,7 +46,9 @@ pub fn App.step_down(edit self) {
 
 // Does something that takes time. `action` returns what to say about it.
 fn App.act(edit self, action: fn(edit Game) -> Text) {
+  coming = @game.next_tide()
   @news = action(edit @game)
+  if @game.next_tide() > coming { @news = "{@news} {words.latest_tide(@game.sea)}".trim() }
   @step_to_nearest(_ => true)
   if @game.line_at(@standing) is none { @standing = highest }
 }

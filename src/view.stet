@@ -4,6 +4,7 @@ import extra/tui { Frame, Key, Run }
 import ./app { App }
 import ./beach
 import ./calendar
+import ./cards
 import ./game { Game }
 import ./island { cove_name }
 import ./notebook_page
@@ -25,6 +26,8 @@ pub fn show(edit app: App) {
       )
     } else {
       match app.page {
+        :rules => show_rules(edit app)
+        :leaving => ask_to_leave(edit app)
         :beach => show_beach(edit app)
         :notebook => show_notebook(edit app, rows - bar_rows)
       }
@@ -37,7 +40,24 @@ fn is_either_pressed(key: Key, letter: Char) -> Bool {
   ui.is_pressed(key) or ui.is_pressed(:char(letter))
 }
 
-fn show_beach(edit app: App) {
+fn is_dismissed() -> Bool { is_either_pressed(:enter, ' ') or ui.is_pressed(:escape) }
+
+fn show_rules(edit app: App) {
+  ui.canvas((edit frame) => cards.draw_rules(edit frame))
+  key_bar([("space", "to the beach"), ("n", "notebook"), ("q", "quit")])
+  if is_dismissed() { app.page = :beach }
+  if ui.is_pressed(:char('n')) { app.open_notebook() }
+  if ui.is_pressed(:char('q')) { app.page = :leaving }
+}
+
+fn ask_to_leave(edit app: App) {
+  scene(app)
+  footer("Take the ferry home?", "The game isn't saved.", [("y", "leave"), ("n", "stay")])
+  if ui.is_pressed(:char('y')) { ui.quit() }
+  if is_either_pressed(:escape, 'n') { app.page = :beach }
+}
+
+fn scene(app: App) {
   title_bar(app.game)
   ui.row(() => {
     ui.canvas((edit frame) => beach.draw(edit frame, app.game, app.standing, app.beat))
@@ -45,13 +65,17 @@ fn show_beach(edit app: App) {
       sidebar.draw(edit frame, app.game, app.notebook)
     })
   })
+}
 
+fn show_beach(edit app: App) {
+  scene(app)
   footer(words.underfoot(app.game, app.standing), app.news, [
     ("←→", "walk 1h"),
     ("↑↓", "line"),
     ("space", "comb 4h"),
     ("w", "wait"),
     ("n", "notebook"),
+    ("?", "rules"),
     ("q", "quit"),
   ])
 
@@ -62,7 +86,8 @@ fn show_beach(edit app: App) {
   if ui.is_pressed(:char(' ')) { app.comb() }
   if ui.is_pressed(:char('w')) { app.wait() }
   if ui.is_pressed(:char('n')) { app.open_notebook() }
-  if ui.is_pressed(:char('q')) { ui.quit() }
+  if ui.is_pressed(:char('?')) { app.page = :rules }
+  if ui.is_pressed(:char('q')) { app.page = :leaving }
   if ui.every("waves", wave_period) { app.beat += 1 }
 }
 
@@ -79,6 +104,7 @@ fn show_notebook(edit app: App, rows: Size) {
     ("tab", "next duck"),
     ("space", "pencil in"),
     ("s", "sighting"),
+    ("?", "rules"),
     ("n", "close"),
   ])
 
@@ -90,6 +116,7 @@ fn show_notebook(edit app: App, rows: Size) {
   if ui.is_pressed(:tab, mods: :shift) { book.follow_previous(sea) }
   if ui.is_pressed(:char(' ')) { book.toggle_mark() }
   if ui.is_pressed(:char('s')) { book.back_to_sighting(sea) }
+  if ui.is_pressed(:char('?')) { app.page = :rules }
   if is_either_pressed(:escape, 'n') or ui.is_pressed(:char('q')) { app.page = :beach }
 }
 
@@ -109,12 +136,16 @@ fn title_bar(game: Game) {
 }
 
 fn footer(first: Str, second: Str, keys: [(Str, Str)]) {
-  bar = ink.toward(paper, 12)
   ui.column(height: :fixed(2), padding: (1, 0), style: paper.on(ink), () => {
     ui.label(first, style: paper.on(ink))
     ui.label(second, style: duck_yellow.on(ink))
   })
 
+  key_bar(keys)
+}
+
+fn key_bar(keys: [(Str, Str)]) {
+  bar = ink.toward(paper, 12)
   ui.canvas(height: :fixed(1), (edit frame) => {
     paint.fill(edit frame, bar)
     var runs = List<Run>()

@@ -9,7 +9,7 @@ fn press(edit app: App, keys: Str, size: (Int, Int) = (80, 24)) -> Text {
   session.render((edit provider) => with ui.View = edit provider { show(edit app) }).text()
 }
 
-fn on_the_beach(seed: Int = 1) -> App { App(seed) }
+fn on_the_beach(seed: Int = 1) -> App { App { ..App(seed), page: :beach } }
 
 fn row_with(screen: Str, start: Str) -> Text {
   screen.lines().first_where(line => line.starts_with(start)) else panic("no {start} in {screen}")
@@ -117,4 +117,26 @@ test "what was seen beside a duck shows in its line" {
   screen = press(edit app, "nlll")
   expect row_with(screen, "3.6 m").contains(scenery.picture(kind).0)
   expect screen.contains("at 3.6 m with a")
+}
+
+test "the game opens on the rules, which all fit, and ? brings them back" {
+  var app = App(1)
+  rules = press(edit app, "")
+  expect rules.contains("LINES ON THE BEACH") and rules.contains("will go first.")
+  expect press(edit app, " ").contains("Wed 10, 08:00")
+  expect press(edit app, each("?", "n?")) == rules
+}
+
+test "a high tide is announced, with any sighting" {
+  var app = on_the_beach()
+  expect press(edit app, "w").contains("You wait. High tide: 3.0 m, ")
+  while app.game.sea.duck(12).last_seen is none { app.wait() }
+  expect press(edit app, "").contains("sighted!")
+  expect not press(edit app, "l").contains("High tide:")
+}
+
+test "q asks first" {
+  var app = on_the_beach()
+  expect press(edit app, "q").contains("Take the ferry home?")
+  expect press(edit app, "n").contains("A line of")
 }

@@ -23,8 +23,21 @@ fn listed(numbers: [Number]) -> Text {
 }
 
 pub fn finds(found: [Number]) -> Text {
-  if found.is_empty() { return "Four hours of sandhoppers, and no duck." }
+  if found.is_empty() { return "Sandhoppers, but no duck." }
   "Something yellow! You bag {listed(found)}."
+}
+
+pub fn latest_tide(sea: Sea) -> Text {
+  number = sea.diary.size - 1
+  tide = sea.diary[number]
+  wind = if tide.wind is some(from) { "wind {from.letters}" } else { "calm" }
+  sightings = match sea.ducks.filter(duck => duck.last_seen?.tide == number) {
+    [] => ""
+    [duck] => " No. {duck.number} sighted!"
+    ducks => " {ducks.size} ducks sighted!"
+  }
+
+  "High tide: {metres(tide.height)}, {wind}.{sightings}"
 }
 
 pub fn underfoot(game: Game, height: Height) -> Text {
