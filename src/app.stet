@@ -1,10 +1,11 @@
 // A game, and what the player is looking at.
+import ./cargo { Number }
 import ./drift { Height, highest }
 import ./game { Direction, Game }
 import ./notebook { Notebook }
 import ./words
 
-pub type Page = rules | beach | notebook | leaving
+pub type Page = rules | beach | notebook | find(List<Number>) | full_set | leaving
 
 pub data App {
   game: Game,
@@ -44,33 +45,37 @@ pub fn App.step_down(edit self) {
   @step_to_nearest(height => height < from)
 }
 
-// Does something that takes time. `action` returns what to say about it.
-fn App.act(edit self, action: fn(edit Game) -> Text) {
-  coming = @game.next_tide()
-  @news = action(edit @game)
-  if @game.next_tide() > coming { @news = "{@news} {words.latest_tide(@game.sea)}".trim() }
+// Time has passed. `coming` is the tide that was next before it did.
+fn App.look_around(edit self, coming: Size, news: Str) {
+  @news = news
+  if @game.next_tide() > coming { @news = "{news} {words.latest_tide(@game.sea)}".trim() }
   @step_to_nearest(_ => true)
   if @game.line_at(@standing) is none { @standing = highest }
 }
 
 pub fn App.walk(edit self, direction: Direction) {
-  @act((edit game) => {
-    game.walk(direction)
-    ""
-  })
+  coming = @game.next_tide()
+  @game.walk(direction)
+  @look_around(coming, "")
 }
 
 pub fn App.wait(edit self) {
-  @act((edit game) => {
-    game.wait()
-    "You wait."
-  })
+  coming = @game.next_tide()
+  @game.wait()
+  @look_around(coming, "You wait.")
 }
 
 pub fn App.comb(edit self) {
-  height = @standing
-  @act((edit game) => {
-    found = game.comb(height) catch reason { return words.refusal(reason) }
-    words.finds(found)
-  })
+  coming = @game.next_tide()
+  found = @game.comb(@standing) catch reason {
+    @news = words.refusal(reason)
+    return
+  }
+
+  @look_around(coming, if found.is_empty() { "Sandhoppers, but no duck." } else { "" })
+  if not found.is_empty() { @page = :find(found) }
+}
+
+pub fn App.put_find_away(edit self) {
+  @page = if @game.is_won() { :full_set } else { :beach }
 }

@@ -1,6 +1,7 @@
-// Draws the pages that interrupt the game.
+// Draws the pages that interrupt the game: the rules, a find, and the full set.
 import extra/tui { Frame, Style }
-import ./paint { deep, ink, paper }
+import ./cargo { Number, full_set }
+import ./paint { Rgb, deep, duck_yellow, foam, ink, paper, rgb, shallows }
 
 const rules = """
   Twelve numbered bath ducks were lost off the island nine days ago.
@@ -33,5 +34,103 @@ pub fn draw_rules(edit frame: Frame) {
   put_centered(edit frame, top, "≈≈≈  LINES ON THE BEACH  ≈≈≈", deep.on(paper, bold: true))
   for at, line in lines {
     frame.put(left, top + 2 + at, line, ink.on(paper, bold: line.ends_with(":")))
+  }
+}
+
+// Each letter is a pixel, and a cell holds two, one above the other.
+const big_duck = """
+  ..............yyyyy.......
+  ............yyyyyyyyy.....
+  ...........yyyyyyyyyyy....
+  ...........yyyyyywkyyy....
+  ...........yyyyyykkyyoooo.
+  ...........yyyyyyyyyoooooo
+  y...........yyyyyyyyyoooo.
+  yy...........yyyyyyy......
+  yyyy......yyyyyyyyyyy.....
+  yyyyyyyyyyyyyyyyyyyyyyy...
+  yyyyyyyyyyyyyyyyyyyyyyyy..
+  .yyyysyyyyyyyyyysyyyyyyy..
+  .yyyyyssyyyyyyssyyyyyyyy..
+  ..yyyyyyssssssyyyyyyyyy...
+  ...ssyyyyyyyyyyyyyyyss....
+  .....sssssssssssssss......
+  """
+
+const small_duck = """
+  .....yyy..
+  .....ykyoo
+  y....yyy..
+  yyyyyyyyy.
+  yyyyyyyyy.
+  .yyyyyyy..
+  """
+
+fn pixel(letter: u8) -> Rgb {
+  match letter {
+    'y' => duck_yellow
+    's' => rgb(0xe0a410)
+    'o' => rgb(0xf26a10)
+    'k' => ink
+    'w' => foam
+    else => deep
+  }
+}
+
+fn draw_sprite(edit frame: Frame, left: Int, top: Int, sprite: Str) {
+  lines = sprite.lines()
+  for row in 0..lines.size / 2 {
+    for column, letter in lines[2 * row].bytes {
+      (upper, lower) = (pixel(letter), pixel(lines[2 * row + 1][column]))
+
+      // The water is always the background, so that the shape shows without colors too.
+      if upper != deep {
+        frame.put(left + column, top + row, if upper == lower { "█" } else { "▀" }, upper.on(lower))
+      } else if lower != deep {
+        frame.put(left + column, top + row, "▄", lower.on(deep))
+      }
+    }
+  }
+}
+
+fn draw_water(edit frame: Frame, beat: Size) {
+  for row in 0..frame.rows {
+    for column in 0..frame.columns {
+      frame.put(
+        column,
+        row,
+        paint.texture("~                   ", row, (column + beat) / 2),
+        shallows.on(deep),
+      )
+    }
+  }
+}
+
+pub fn draw_find(edit frame: Frame, found: [Number], beat: Size) {
+  width = 26
+  shown = found.first_items(frame.columns / width)
+  draw_water(edit frame, beat)
+  for at, number in shown {
+    left = (frame.columns - width * shown.size) / 2 + width * at
+    top = frame.rows / 2 - 5 + (beat + at) % 2
+    draw_sprite(edit frame, left, top, big_duck)
+    frame.put(left + 8, top + 5, "No. {number}", ink.on(duck_yellow, bold: true))
+  }
+}
+
+pub fn draw_full_set(edit frame: Frame, beat: Size) {
+  (width, per_row) = (12, full_set / 2)
+  draw_water(edit frame, beat)
+  put_centered(
+    edit frame,
+    frame.rows / 2 - 7,
+    "   A  F U L L  S E T   ",
+    deep.on(paper, bold: true),
+  )
+  for at in 0..full_set {
+    left = (frame.columns - width * per_row) / 2 + width * (at % per_row)
+    top = frame.rows / 2 - 4 + 6 * (at / per_row) + (beat + at) % 2
+    draw_sprite(edit frame, left, top, small_duck)
+    frame.put(left + 3, top + 2, "{at + 1}".pad_start(2), ink.on(duck_yellow, bold: true))
   }
 }

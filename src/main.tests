@@ -19,6 +19,14 @@ test "q and then y quits, and the terminal is put back" {
   expect Stdout.out.contains("Ferry Sands")
 }
 
+test "--seed chooses the spill" {
+  run_as_written()
+  Env.arguments = ["--seed", "1"]
+  Stdin.after(1s, " lll ")
+  Stdin.after(2s, " qy")
+  expect main() == 0 and Stdout.out.contains("You bag No. 1.")
+}
+
 test "Ctrl-C isn't a success" {
   run_as_written()
   Stdin.after(1s, "\x03")

@@ -5,6 +5,7 @@ import ./app { App }
 import ./beach
 import ./calendar
 import ./cards
+import ./cargo { Number, full_set }
 import ./game { Game }
 import ./island { cove_name }
 import ./notebook_page
@@ -27,12 +28,16 @@ pub fn show(edit app: App) {
     } else {
       match app.page {
         :rules => show_rules(edit app)
+        :find(found) => show_find(edit app, found)
+        :full_set => show_full_set(app)
         :leaving => ask_to_leave(edit app)
         :beach => show_beach(edit app)
         :notebook => show_notebook(edit app, rows - bar_rows)
       }
     }
   })
+
+  if ui.every("waves", wave_period) { app.beat += 1 }
 }
 
 // Each arrow has a letter as well, as in vi.
@@ -48,6 +53,20 @@ fn show_rules(edit app: App) {
   if is_dismissed() { app.page = :beach }
   if ui.is_pressed(:char('n')) { app.open_notebook() }
   if ui.is_pressed(:char('q')) { app.page = :leaving }
+}
+
+fn show_find(edit app: App, found: [Number]) {
+  title_bar(app.game)
+  ui.canvas((edit frame) => cards.draw_find(edit frame, found, app.beat))
+  tally = "That makes {app.game.sea.bagged_count()} of {full_set}."
+  footer(words.finds(found), tally, [("space", "carry on")])
+  if is_dismissed() { app.put_find_away() }
+}
+
+fn show_full_set(app: App) {
+  ui.canvas((edit frame) => cards.draw_full_set(edit frame, app.beat))
+  footer(words.score(app.game), words.farewell(app.game), [("q", "take the ferry home")])
+  if ui.is_pressed(:char('q')) { ui.quit() }
 }
 
 fn ask_to_leave(edit app: App) {
@@ -88,7 +107,6 @@ fn show_beach(edit app: App) {
   if ui.is_pressed(:char('n')) { app.open_notebook() }
   if ui.is_pressed(:char('?')) { app.page = :rules }
   if ui.is_pressed(:char('q')) { app.page = :leaving }
-  if ui.every("waves", wave_period) { app.beat += 1 }
 }
 
 fn show_notebook(edit app: App, rows: Size) {

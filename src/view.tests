@@ -1,6 +1,7 @@
 // A Session runs the view with no terminal.
 import ./drift { highest, lowest }
 import ./island { Point, faces }
+import ./players
 import ./scenery
 
 fn press(edit app: App, keys: Str, size: (Int, Int) = (80, 24)) -> Text {
@@ -50,7 +51,7 @@ test "up and down visit every line, and take no time" {
 test "space combs the line underfoot, and says why if it can't" {
   var app = on_the_beach()
   screen = press(edit app, " ")
-  expect screen.contains("You bag No. 10") and screen.contains(", combed.")
+  expect screen.contains("You bag No. 10") and press(edit app, " ").contains(", combed.")
   expect press(edit app, " ").contains("this line already")
   expect press(edit app, "llkkkk ").contains("no duck") and app.game.combed_in_vain == 1
 }
@@ -106,7 +107,7 @@ test "a pencil mark is listed by the beach, until its duck is bagged or its line
   // No. 1 landed in the south-east, but the next tide was just as high, and took it two coves on.
   expect press(edit app, "njljl n").contains("1 swept!")
   expect press(edit app, "njll n").contains("1 SW 3.6 m?")
-  (keys, note) = each(("lll ", "1 ✓ bagged"), ("wwwwwwwwwwwwww", "1 swept!"))
+  (keys, note) = each(("lll  ", "1 ✓ bagged"), ("wwwwwwwwwwwwww", "1 swept!"))
   expect press(edit app, keys).contains(note)
 }
 
@@ -139,4 +140,36 @@ test "q asks first" {
   var app = on_the_beach()
   expect press(edit app, "q").contains("Take the ferry home?")
   expect press(edit app, "n").contains("A line of")
+}
+
+test "a whole game can be played to a full set" {
+  var app = on_the_beach(each(0..3)), screen = ""
+  while not app.game.is_won() {
+    keys = match players.reader(app.game) {
+      :left => "h"
+      :right => "l"
+      :wait => "w"
+      :comb(height) if height > app.standing => "k"
+      :comb(height) if height < app.standing => "j"
+      :comb(_) => "  "
+    }
+
+    screen = press(edit app, keys)
+  }
+
+  expect screen.contains("F U L L  S E T") and screen.contains("the Oceanographer")
+  expect screen.contains("0 lines combed in vain")
+}
+
+test "no keys break the screen or cut its words short" (
+  seed: u32,
+  choices: [u8; 30],
+  extra: (u8, u8),
+) {
+  keys = "hjkl w nws\t?q".char_list()
+  var app = on_the_beach(seed)
+  for group in choices.chunks(10) {
+    typed = group.map(choice => "{keys[choice % keys.size]}").join("")
+    expect not press(edit app, typed, (80 + extra.0 / 8, 24 + extra.1 / 16)).contains("…")
+  }
 }

@@ -17,15 +17,12 @@ pub table refusal(reason: Refusal) -> Str {
 }
 
 fn listed(numbers: [Number]) -> Text {
-  var names = numbers.map(number => "No. {number}")
+  var names = numbers.map(number => "{number}")
   last = names.pop() else panic("there's a duck to name")
-  if names.is_empty() { last } else { "{names.join(", ")} and {last}" }
+  if names.is_empty() { "No. {last}" } else { "Nos. {names.join(", ")} and {last}" }
 }
 
-pub fn finds(found: [Number]) -> Text {
-  if found.is_empty() { return "Sandhoppers, but no duck." }
-  "Something yellow! You bag {listed(found)}."
-}
+pub fn finds(found: [Number]) -> Text { "Something yellow! You bag {listed(found)}." }
 
 pub fn latest_tide(sea: Sea) -> Text {
   number = sea.diary.size - 1
@@ -80,5 +77,21 @@ pub fn entry(cell: Cell, sea: Sea) -> Text {
   "The wind blew onto {cove}, and this tide left a line at {metres(spot.height)}."
 }
 
+table rank(combed_in_vain: Size) -> Str {
+  0      => "the Oceanographer"
+  1..=3  => "the Reader of Tides"
+  4..=11 => "a Proper Beachcomber"
+  else   => "the Sandhoppers' Friend"
+}
+
+pub fn score(game: Game) -> Text {
+  days = game.days_spent().with_noun("day", "days")
+  "Every duck in {days}, with {game.combed_in_vain.with_noun("line", "lines")} combed in vain."
+}
+
+pub fn farewell(game: Game) -> Text {
+  "The islanders call you {rank(game.combed_in_vain)}. This was seed {game.seed}."
+}
+
 expect listed([3]) == "No. 3"
-expect listed([3, 5, 12]) == "No. 3, No. 5 and No. 12"
+expect listed([3, 5, 12]) == "Nos. 3, 5 and 12"
