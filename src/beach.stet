@@ -29,7 +29,7 @@ pub fn draw(edit frame: Frame, game: Game, standing: Height, beat: Size) {
   for height in lowest..=highest {
     row = top + highest - height
     if game.line_at(height) is some(line) { draw_line(edit frame, row, game, height, line) }
-    draw_rocks(edit frame, row, game, height)
+    if not is_under_water(height, game.now) { draw_rocks(edit frame, row, game, height) }
     draw_staff(edit frame, row, height, height == standing)
   }
 
@@ -41,7 +41,7 @@ fn is_twilight(time: Time) -> Bool { not dawn + hour <= time % day < dusk - 2 * 
 
 // Returns how a color looks at this time of day.
 fn lit(color: Rgb, time: Time) -> Rgb {
-  if not calendar.is_daylight(time) { return color.toward(rgb(0x0c1433), 58) }
+  if not calendar.is_daylight(time) { return color.toward(rgb(0x0c1a4c), 48) }
   if is_twilight(time) { color.toward(rgb(0xb4502d), 16) } else { color }
 }
 

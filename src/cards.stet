@@ -4,7 +4,7 @@ import ./cargo { Number, full_set }
 import ./paint { Rgb, deep, duck_yellow, foam, ink, paper, rgb, shallows }
 
 const rules = """
-  Twelve numbered bath ducks were lost off the island nine days ago.
+  Twelve numbered bath ducks were lost at sea nine days before you came.
   They hide in the lines of debris that the tides leave on its beaches.
 
   At each high tide, in this order:
