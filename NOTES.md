@@ -17,3 +17,19 @@
 5. Every stranded duck lies in a line that I can see and haven't combed.
 6. Combing a line gives me all the ducks in it, and no others.
 7. I can finish the set by reasoning, and much sooner than by combing blindly.
+
+## Other rules
+- The player lands at Ferry Sands at 08:00 on day 10, at neaps. Days count from the spill.
+- High tides are 12 hours 25 minutes apart, and from 3.0 to 4.3 m. The tide table is the same in
+  every game, and the weather never changes a tide's height.
+- Combing has to start between 06:00 and 20:00, on a line that the flood hasn't covered. Once
+  started, it finds whatever was there. Walking is always possible.
+- A line that the flood has covered is shown awash, and moves at high water.
+- Every duck is sighted as it comes inshore. At each tide one cove, chosen at random, is watched too,
+  and ducks afloat there are sighted again. The notebook keeps only a duck's last sighting.
+- A sighting cancels a pencil mark on an earlier tide. The list by the beach says when a marked line
+  has been swept away, but never whether a mark is right.
+- Six big things, such as a buoy, drift as the ducks do and show in their lines. They can't be taken.
+  At least two ducks set out beside one.
+- The title at the end depends only on how many lines were combed in vain: 0, up to 3, up to 11, or
+  more.
