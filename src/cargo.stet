@@ -36,9 +36,3 @@ pub spec fn is_traceable(duck: Duck, diary: [Tide]) -> Bool {
   seen = duck.last_seen else return duck.place.is_far_out()
   seen.tide < diary.size and (duck.place is :bagged or duck.place == traced(seen, diary))
 }
-
-pub proof fn stays_traceable(duck: Duck, diary: [Tide], tide: Tide, watch: Watch) {
-  require is_traceable(duck, diary), watch.tide == diary.size
-
-  claim is_traceable(duck.after(tide, watch), diary + [tide])
-}

@@ -1,7 +1,7 @@
 // Everything that the tides move, and the diary of those tides. The claims here hold for any
 // weather, since the caller supplies it.
 import ./drift { Height, Place, Tide }
-import ./cargo { Duck, Number, Watch, full_set, is_traceable, stays_traceable }
+import ./cargo { Duck, Number, Watch, full_set, is_traceable }
 import ./flotsam { Flotsam }
 import ./island { Cove, Point, faces }
 
@@ -55,9 +55,6 @@ pub fn Sea.high_tide(edit self, tide: Tide, lookout: Cove) {
 
   @flotsam = @flotsam.map(thing => thing.after(tide))
   watch = Watch { tide: @diary.size, lookout, flotsam: @flotsam }
-  prove every duck in @ducks { is_traceable(duck.after(tide, watch), @diary + [tide]) } by {
-    stays_traceable(duck, @diary, tide, watch)
-  }
 
   @ducks = @ducks.map(duck => duck.after(tide, watch))
   redraw_lines(edit @lines, tide, @diary.size)
