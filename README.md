@@ -44,7 +44,8 @@ For any tides, wind and current:
   has sighted is still far out.
 - A tide removes just the lines that it reaches, and leaves one on each windward cove. Every stranded
   duck is in a line that hasn't been combed.
-- Combing a line bags all of its ducks and moves nothing else. A refused combing costs no time.
+- Combing a line bags all of its ducks and moves no other duck or flotsam. A refused combing costs
+  no time.
 
 ## What's only tested
 - That the screen shows the diary and the lines truly, and that the keys do what they say.

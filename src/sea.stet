@@ -49,6 +49,7 @@ pub fn Sea.duck(self, number: Number) -> Duck { @ducks[number - 1] }
 // Someone is watching the water off `lookout`, and reports the ducks that are floating there.
 pub fn Sea.high_tide(edit self, tide: Tide, lookout: Cove) {
   claim @diary == old @diary + [tide]
+  claim is_redrawn(@lines, old @lines, tide, old @diary.size)
   claim every at, duck in @ducks { duck.place == (old @ducks)[at].place.after(tide) }
   claim @flotsam.size == old @flotsam.size
   claim every at, thing in @flotsam { thing.place == (old @flotsam)[at].place.after(tide) }
@@ -61,16 +62,25 @@ pub fn Sea.high_tide(edit self, tide: Tide, lookout: Cove) {
   @diary.push(tide)
 }
 
-fn redraw_lines(edit lines: Map<Spot, Line>, tide: Tide, number: Size) {
-  claim every spot: Spot {
+spec fn is_redrawn(
+  lines: Map<Spot, Line>,
+  earlier: Map<Spot, Line>,
+  tide: Tide,
+  number: Size,
+) -> Bool {
+  every spot: Spot {
     if spot.height > tide.height {
-      lines.get(spot) == (old lines).get(spot)
+      lines.get(spot) == earlier.get(spot)
     } else if spot.height == tide.height and faces(spot.cove, tide.wind) {
       lines.get(spot) == Line { tide: number }
     } else {
       not lines.has(spot)
     }
   }
+}
+
+fn redraw_lines(edit lines: Map<Spot, Line>, tide: Tide, number: Size) {
+  claim is_redrawn(lines, old lines, tide, number)
 
   lines.retain((spot, _) => not tide.reaches(spot.height))
   for cove in Point.all {
