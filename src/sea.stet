@@ -30,6 +30,11 @@ pub type Sea {
   // Every stranded duck lies in a line that hasn't been combed.
   claim every duck in @ducks { can_be_found(duck.place, @lines) }
 
+  // What's in the bag stays there.
+  claim every method {
+    every at, duck in old @ducks { duck.place is not :bagged or @ducks[at].place is :bagged }
+  }
+
 spec fn can_be_found(place: Place, lines: Map<Spot, Line>) -> Bool {
   :ashore(cove, height) = place else return true
   lines.get(Spot { cove, height }) is some(line) and not line.is_combed
@@ -96,11 +101,17 @@ pub fn Sea.comb(edit self, spot: Spot) -> List<Number> {
 
   spec here = Place.ashore(spot.cove, spot.height)
   claim every at, duck in old @ducks {
-    @ducks[at].place == if duck.place == here { :bagged } else { duck.place }
+    @ducks[at] == if duck.place == here { Duck { ..duck, place: :bagged } } else { duck }
   }
 
   claim result == (old @ducks).filter(duck => duck.place == here).map(duck => duck.number)
   claim @diary == old @diary and @flotsam == old @flotsam
+
+  // This line becomes combed, and the others stay as they were.
+  claim @lines.get(spot) == Line { ..(old @lines)[spot], is_combed: true }
+  claim every other: Spot {
+    other == spot or @lines.get(other) == (old @lines).get(other)
+  }
 
   place = Place.ashore(spot.cove, spot.height)
   found = @ducks.filter(duck => duck.place == place).map(duck => duck.number)
