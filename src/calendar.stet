@@ -12,7 +12,11 @@ const weekdays = ["Mon", "Tue", "Wed", "Thu", "Fri", "Sat", "Sun"]
 
 pub fn day_number(time: Time) -> Int { time / day + 1 }
 
-pub fn is_daylight(time: Time) -> Bool { dawn <= time % day < dusk }
+pub fn is_daylight(time: Time) -> Bool {
+  claim result == (6 <= time / 60 % 24 < 20)
+
+  dawn <= time % day < dusk
+}
 
 pub fn next_dawn(time: Time) -> Time {
   claim time < result <= time + day and result % day == dawn

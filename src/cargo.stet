@@ -1,5 +1,5 @@
 // One numbered duck, and what the islanders have seen of it.
-import ./drift { Place, Tide }
+import ./drift { Place, Tide, drifted }
 import ./flotsam { Flotsam, Kind }
 import ./island { Cove }
 
@@ -27,8 +27,7 @@ pub fn Duck.after(self, tide: Tide, watch: Watch) -> Duck {
 
 // Where a reader of the diary would say that a sighted duck is now.
 pub spec fn traced(seen: Sighting, diary: [Tide]) -> Place {
-  if diary.size <= seen.tide + 1 { return :afloat(seen.cove, 0) }
-  traced(seen, diary[..diary.size - 1]).after(diary[diary.size - 1])
+  drifted(:afloat(seen.cove, 0), diary, seen.tide + 1)
 }
 
 // Whether the diary accounts for the duck. One that nobody has seen must still be far out.

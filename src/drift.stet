@@ -59,6 +59,12 @@ spec fn is_loose(place: Place, cove: Cove, tide: Tide) -> Bool {
   }
 }
 
+// Where a thing is now, if it was at `place` just before tide number `first`.
+pub spec fn drifted(place: Place, diary: [Tide], first: Int) -> Place {
+  if diary.size <= max(first, 0) { return place }
+  drifted(place, diary[..diary.size - 1], first).after(diary[diary.size - 1])
+}
+
 // The last mile is only crossed in the island's lee. Otherwise a duck could be sighted afloat just
 // where the notebook says that everything was stranded.
 fn circled(from: Cove, miles_out: Size, tide: Tide) -> Place {

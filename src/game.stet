@@ -5,7 +5,7 @@ import ./cargo { Number, full_set }
 import ./drift { Height }
 import ./flotsam { Flotsam, Kind }
 import ./island { Cove, Point }
-import ./sea { Line, Sea, Spot, Start }
+import ./sea { Line, Sea, Spot, Start, has_only_drifted }
 import ./tide_table
 import ./weather { Weather }
 
@@ -38,15 +38,20 @@ pub type Game {
   weather: Weather,
   lookouts: random.Rng,
 }
+  // Each tide comes at its time, and is as high as the tide table says.
+  claim @sea.diary.size == tide_table.latest(@now) + 1
+  claim every number, tide in @sea.diary { tide.height == tide_table.height_of(number) }
+
+  // Nothing but combing moves a thing or changes a line, apart from the tides that fall meanwhile.
+  claim every method except [comb] { has_only_drifted(@sea, old @sea) }
 
 pub fn Game.new(seed: Int) -> Game {
-  var game = Game {
-    seed,
-    sea: spill(seed),
-    weather: Weather(random.stream(seed, 1)),
-    lookouts: random.stream(seed, 2),
-  }
+  var sea = spill(seed)
+  var weather = Weather(random.stream(seed, 1)), lookouts = random.stream(seed, 2)
 
+  // The clock starts at the high tide of the spill.
+  sea.high_tide(weather.next_tide(0), any_cove(edit lookouts))
+  var game = Game { seed, sea, weather, lookouts }
   game.pass_time_until(arrival)
   game
 }
@@ -70,6 +75,9 @@ fn spill(seed: Int) -> Sea {
 
 // Random numbers are only drawn for tides, so nothing that the player does changes the weather.
 fn Game.pass_time_until(edit self, time: Time) {
+  proved require time >= @now
+  claim @now == time
+
   for number in @sea.diary.size..=tide_table.latest(time) {
     @sea.high_tide(@weather.next_tide(number), any_cove(edit @lookouts))
   }
@@ -78,12 +86,26 @@ fn Game.pass_time_until(edit self, time: Time) {
 }
 
 pub fn Game.walk(edit self, direction: Direction) {
+  claim @now == old @now + hour
+  claim Int(@cove) == (Int(old @cove) + if direction is :clockwise { 1 } else { 7 }) % 8
+
   @cove = @cove.turned(direction.steps)
   @pass_time_until(@now + walking_time)
 }
 
 // By day this waits for the next high tide, and by night for dawn.
 pub fn Game.wait(edit self) {
+  claim @cove == old @cove and @now > old @now
+  claim @now
+    == if calendar.is_daylight(old @now) {
+      tide_table.time_of(old @sea.diary.size)
+    } else {
+      calendar.next_dawn(old @now)
+    }
+
+  // A wait never skips a tide, so no line comes and goes unseen.
+  claim @sea.diary.size <= old @sea.diary.size + 1
+
   if calendar.is_daylight(@now) {
     @pass_time_until(tide_table.time_of(@next_tide()))
   } else {

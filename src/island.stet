@@ -14,9 +14,10 @@ pub table Point | letters: Str {
 
 // Returns the point this many steps clockwise, or anticlockwise if `steps` is negative.
 pub fn Point.turned(self, steps: Int) -> Point {
+  claim never panics
   claim Int(result) == (Int(self) + steps).floor_mod(8)
 
-  Point.all[(Int(self) + steps).floor_mod(8)]
+  Point.all[(Int(self) + steps.floor_mod(8)) % 8]
 }
 
 // A cove is known by the point that it looks out on.

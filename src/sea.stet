@@ -1,6 +1,6 @@
 // Everything that the tides move, and the diary of those tides. The claims here hold for any
 // weather, since the caller supplies it.
-import ./drift { Height, Place, Tide }
+import ./drift { Height, Place, Tide, drifted }
 import ./cargo { Duck, Number, Watch, full_set, is_traceable }
 import ./flotsam { Flotsam }
 import ./island { Cove, Point, faces }
@@ -82,6 +82,33 @@ spec fn is_redrawn(
       not lines.has(spot)
     }
   }
+}
+
+// What lies at this spot now, if `line` lay there just before tide number `first`.
+pub spec fn line_now(line: Line?, spot: Spot, diary: [Tide], first: Size) -> Line? {
+  if diary.size <= first { return line }
+  tide = diary[diary.size - 1]
+  if spot.height > tide.height { return line_now(line, spot, diary[..diary.size - 1], first) }
+  if spot.height < tide.height or not faces(spot.cove, tide.wind) { return none }
+  Line { tide: try Size.of(diary.size - 1) }
+}
+
+// Whether the tides that the diary has gained since `earlier` explain all that has changed.
+pub spec fn has_only_drifted(sea: Sea, earlier: Sea) -> Bool {
+  first = earlier.diary.size
+  sea.diary.size >= first
+    and sea.diary[..first] == earlier.diary
+    and sea.ducks.size == earlier.ducks.size
+    and every at, duck in earlier.ducks {
+      sea.ducks[at].place == drifted(duck.place, sea.diary, first)
+    }
+    and sea.flotsam.size == earlier.flotsam.size
+    and every at, thing in earlier.flotsam {
+      sea.flotsam[at].place == drifted(thing.place, sea.diary, first)
+    }
+    and every spot: Spot {
+      sea.lines.get(spot) == line_now(earlier.lines.get(spot), spot, sea.diary, first)
+    }
 }
 
 fn redraw_lines(edit lines: Map<Spot, Line>, tide: Tide, number: Size) {

@@ -11,10 +11,21 @@ const fortnight = 28.5
 const perigee_month = 53.2
 const first_springs = 4
 
-pub fn time_of(tide: Size) -> Time { tide * period }
+// High tides are 12 hours 25 minutes apart.
+spec fn minutes_to(tide: Int) -> Int { 745 * tide }
+
+pub fn time_of(tide: Size) -> Time {
+  claim result == minutes_to(tide)
+
+  tide * period
+}
 
 // Returns the number of the last high tide at or before this time.
-pub fn latest(time: Time) -> Size { time / period }
+pub fn latest(time: Time) -> Size {
+  claim minutes_to(result) <= time < minutes_to(result + 1)
+
+  time / period
+}
 
 // Springs and neaps make the main swing. Springs are bigger when the moon is near, and one tide of
 // each day is a little higher than the other.
