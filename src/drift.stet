@@ -61,6 +61,14 @@ spec fn is_loose(place: Place, cove: Cove, tide: Tide) -> Bool {
 
 // Where a thing is now, if it was at `place` just before tide number `first`.
 pub spec fn drifted(place: Place, diary: [Tide], first: Int) -> Place {
+  // However long it lies there, a stranded thing stays put until a tide reaches it.
+  claim if place is :ashore(_, height)
+      and every at in max(first, 0)..diary.size { diary[at].height < height } {
+    result == place
+  }
+
+  claim (result is :bagged) == (place is :bagged)
+
   if diary.size <= max(first, 0) { return place }
   drifted(place, diary[..diary.size - 1], first).after(diary[diary.size - 1])
 }

@@ -2,10 +2,10 @@
 import random
 import ./calendar { Time, day, hour }
 import ./cargo { Number, full_set }
-import ./drift { Height }
+import ./drift { Height, Place, drifted }
 import ./flotsam { Flotsam, Kind }
 import ./island { Cove, Point }
-import ./sea { Line, Sea, Spot, Start, has_only_drifted }
+import ./sea { Line, Sea, Spot, Start, has_only_drifted, line_now }
 import ./tide_table
 import ./weather { Weather }
 
@@ -44,6 +44,7 @@ pub type Game {
 
   // Nothing but combing moves a thing or changes a line, apart from the tides that fall meanwhile.
   claim every method except [comb] { has_only_drifted(@sea, old @sea) }
+  claim every method except [comb] { @combed_in_vain == old @combed_in_vain }
 
 pub fn Game.new(seed: Int) -> Game {
   var sea = spill(seed)
@@ -137,7 +138,53 @@ pub fn Game.refusal(self, height: Height) -> Refusal? {
 // Returns the ducks that were found. They're bagged before the time passes, so a tide that's still
 // on its way can't take them.
 pub fn Game.comb(edit self, height: Height) -> List<Number> {
+  spec earlier = old @sea
+  spec first = earlier.diary.size
+  spec here = Place.ashore(old @cove, height)
+  spec underfoot = Spot { cove: old @cove, height }
+
+  // Any uncombed line can be combed by day, until the flood covers it. A refusal changes nothing.
+  claim succeeds
+    == (earlier.lines.get(underfoot)?.is_combed == false
+      and calendar.is_daylight(old @now)
+      and not tide_table.is_under_water(height, old @now))
   claim if fails { identical(self, old self) }
+
+  claim if succeeds {
+    result == earlier.ducks.filter(duck => duck.place == here).map(duck => duck.number)
+  }
+
+  claim if succeeds { @now == old @now + 4 * hour and @cove == old @cove }
+  claim if succeeds {
+    @combed_in_vain == old @combed_in_vain + if result.is_empty() { 1 } else { 0 }
+  }
+
+  // This line's ducks are bagged, and it becomes combed. Only the tides change anything else.
+  claim @sea.diary.size >= first and @sea.diary[..first] == earlier.diary
+  claim if succeeds {
+    every at, duck in earlier.ducks {
+      @sea.ducks[at].place
+        == if duck.place == here { :bagged } else { drifted(duck.place, @sea.diary, first) }
+    }
+  }
+
+  claim if succeeds {
+    every spot: Spot {
+      line = earlier.lines.get(spot)
+      left = if spot == underfoot {
+        line.map(each => Line { ..each, is_combed: true })
+      } else {
+        line
+      }
+
+      @sea.lines.get(spot) == line_now(left, spot, @sea.diary, first)
+    }
+  }
+
+  claim @sea.flotsam.size == earlier.flotsam.size
+  claim every at, thing in earlier.flotsam {
+    @sea.flotsam[at].place == drifted(thing.place, @sea.diary, first)
+  }
 
   if @refusal(height) is some(reason) { fail reason }
   found = @sea.comb(Spot { cove: @cove, height })
@@ -146,6 +193,10 @@ pub fn Game.comb(edit self, height: Height) -> List<Number> {
   found
 }
 
-pub fn Game.is_won(self) -> Bool { @sea.bagged_count() == full_set }
+pub fn Game.is_won(self) -> Bool {
+  claim result == every duck in @sea.ducks { duck.place is :bagged }
+
+  @sea.bagged_count() == full_set
+}
 
 pub fn Game.days_spent(self) -> Int { calendar.day_number(@now) - calendar.day_number(arrival) + 1 }

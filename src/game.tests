@@ -108,3 +108,13 @@ test "a duck stays with whatever it was seen beside" (seed: Int) {
 
   expect game.sea.ducks.count(duck => duck.last_seen?.beside is not none) >= 2
 }
+
+test "a tide that falls while a line is being combed can't take its ducks" {
+  var game = Game(1)
+  for _ in 0..3 { game.walk(:clockwise) }
+  var tide = game.next_tide()
+  while tide_table.height_of(tide) < 36 { tide += 1 }
+  game.pass_time_until(tide_table.time_of(tide) - 3 * hour)
+  expect game.comb(36).has(1) and game.sea.duck(1).place is :bagged
+  expect game.next_tide() == tide + 1 and game.line_at(36)?.is_combed != true
+}
