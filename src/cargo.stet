@@ -32,6 +32,11 @@ pub spec fn traced(seen: Sighting, diary: [Tide]) -> Place {
 
 // Whether the diary accounts for the duck. One that nobody has seen must still be far out.
 pub spec fn is_traceable(duck: Duck, diary: [Tide]) -> Bool {
-  seen = duck.last_seen else return duck.place.is_far_out()
+  seen = duck.last_seen else return duck.place is :afloat(_, miles_out) and miles_out > 0
   seen.tide < diary.size and (duck.place is :bagged or duck.place == traced(seen, diary))
+}
+
+pub spec fn is_with_escort(duck: Duck, flotsam: [Flotsam]) -> Bool {
+  kind = duck.last_seen?.beside else return true
+  duck.place is :bagged or any thing in flotsam { thing.kind == kind and thing.place == duck.place }
 }

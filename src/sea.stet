@@ -1,7 +1,7 @@
 // Everything that the tides move, and the diary of those tides. The claims here hold for any
 // weather, since the caller supplies it.
 import ./drift { Height, Place, Tide, drifted }
-import ./cargo { Duck, Number, Watch, full_set, is_traceable }
+import ./cargo { Duck, Number, Watch, full_set, is_traceable, is_with_escort }
 import ./flotsam { Flotsam }
 import ./island { Cove, Point, faces }
 
@@ -30,6 +30,20 @@ pub type Sea {
   // Every stranded duck lies in a line that hasn't been combed.
   claim every duck in @ducks { can_be_found(duck.place, @lines) }
 
+  // Each line was left by the tide that it names, and lasts just until a later one is as high.
+  claim every spot, line in @lines {
+    line.tide < @diary.size and @diary[line.tide].height == spot.height
+  }
+  claim every number, tide in @diary {
+    every cove: Cove {
+      (@lines.get(Spot { cove, height: tide.height })?.tide == number)
+        == (faces(cove, tide.wind) and is_unreached(number, @diary))
+    }
+  }
+
+  // A duck stays with whatever it was last seen beside, until it's bagged.
+  claim every duck in @ducks { is_with_escort(duck, @flotsam) }
+
   // What's in the bag stays there.
   claim every method {
     every at, duck in old @ducks { duck.place is not :bagged or @ducks[at].place is :bagged }
@@ -38,6 +52,11 @@ pub type Sea {
 spec fn can_be_found(place: Place, lines: Map<Spot, Line>) -> Bool {
   :ashore(cove, height) = place else return true
   lines.get(Spot { cove, height }) is some(line) and not line.is_combed
+}
+
+spec fn is_unreached(number: Int, diary: [Tide]) -> Bool {
+  0 <= number
+    and every later in number + 1..diary.size { diary[later].height < diary[number].height }
 }
 
 pub fn Sea.new(starts: [Start; full_set], take flotsam: List<Flotsam> = []) -> Sea {
