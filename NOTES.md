@@ -27,6 +27,8 @@
 - A line that the flood has covered is shown awash, and moves at high water.
 - Every duck is sighted as it comes inshore. At each tide one cove, chosen at random, is watched too,
   and ducks afloat there are sighted again. The notebook keeps only a duck's last sighting.
+- A duck has at most one pencil mark, on a tide from its last sighting until now. On any other tide
+  the pencil refuses, says why, and leaves the old mark.
 - A sighting cancels a pencil mark on an earlier tide. The list by the beach says when a marked line
   has been swept away, but never whether a mark is right.
 - Six big things, such as a buoy, drift as the ducks do and show in their lines. They can't be taken.

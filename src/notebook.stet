@@ -10,11 +10,16 @@ const tides_ahead = 29
 // The notebook has a row for each tide, and a column for each cove.
 pub data Cell { tide: Size, cove: Cove }
 
+// Why the pencil can't mark a cell.
+pub type PencilRefusal = no_duck | before_sighting | still_to_come
+
 pub data Notebook {
   following: Number? = none,
   cursor: Cell = Cell { tide: 0, cove: :north },
   top_row: Size = 0,
   marks: Map<Number, Cell> = Map(),
+  // This is kept until the cursor moves, or the notebook is opened again.
+  refusal: PencilRefusal? = none,
 }
 
 pub fn row_count(sea: Sea) -> Size { sea.diary.size + tides_ahead }
@@ -50,6 +55,7 @@ fn Notebook.follow(edit self, duck: Number?, sea: Sea) {
 }
 
 pub fn Notebook.back_to_sighting(edit self, sea: Sea) {
+  @refusal = none
   number = @following else return
   if leads(sea).get(number) is some(seen) { @cursor = cell_of(seen) }
 }
@@ -68,14 +74,17 @@ pub fn Notebook.follow_previous(edit self, sea: Sea) {
 
 // The notebook opens where it was left, unless that duck has been found since.
 pub fn Notebook.open(edit self, sea: Sea) {
+  @refusal = none
   if not (@following is some(number) and leads(sea).has(number)) { @follow_next(sea) }
 }
 
 pub fn Notebook.move_across(edit self, direction: Direction) {
+  @refusal = none
   @cursor.cove = @cursor.cove.turned(direction.steps)
 }
 
 pub fn Notebook.move_down(edit self, rows: Int, sea: Sea) {
+  @refusal = none
   @cursor.tide = (@cursor.tide + rows).clamp(0, row_count(sea) - 1)
 }
 
@@ -85,9 +94,39 @@ pub fn Notebook.scroll_to_cursor(edit self, rows_shown: Size, sea: Sea) {
   @top_row = near_cursor.clamp(0, max(row_count(sea) - rows_shown, 0))
 }
 
+// A mark has to be where it will show, or it would take the old one's place unseen.
+fn Notebook.pencil_refusal(self, sea: Sea) -> PencilRefusal? {
+  number = @following else return :no_duck
+  seen = leads(sea).get(number) else return :no_duck
+  if @cursor.tide < seen.tide { return :before_sighting }
+  if @cursor.tide >= sea.diary.size { return :still_to_come }
+  none
+}
+
 // Pencils the followed duck in at the cursor, or rubs it out if it's there already.
-pub fn Notebook.toggle_mark(edit self) {
-  number = @following else return
+pub fn Notebook.toggle_mark(edit self, sea: Sea) {
+  // The pencil works on every tide from a missing duck's last sighting until now.
+  claim (@refusal is none)
+    == (@following is some(number)
+      and sea.duck(number).place is not :bagged
+      and sea.duck(number).last_seen is some(seen)
+      and seen.tide <= @cursor.tide < sea.diary.size)
+
+  // A mark is only lost by rubbing it out, or to a new one that counts.
+  claim every number: Number {
+    was = (old self).mark(number, sea)
+    if @refusal is not none or number != @following {
+      @mark(number, sea) == was
+    } else {
+      @mark(number, sea) == if was == @cursor { none } else { @cursor }
+    }
+  }
+
+  claim @cursor == old @cursor and @following == old @following
+
+  @refusal = @pencil_refusal(sea)
+  if @refusal is not none { return }
+  number = @following else panic("the pencil refuses if no duck is followed")
   if @marks.get(number) == @cursor {
     _ = @marks.swap_remove(number)
   } else {

@@ -18,7 +18,7 @@ fn with_a_mark(sea: Sea) -> Notebook {
   var book = Notebook {}
   book.open(sea)
   book.move_down(1, sea)
-  book.toggle_mark()
+  book.toggle_mark(sea)
   book
 }
 
@@ -29,7 +29,7 @@ test "following goes round the sighted ducks, and returns to a duck's mark" {
   expect book.following == 8 and book.cursor.tide == 0
   book.follow_next(sea)
   expect book.following == 3 and book.cursor.spot(sea) == Spot { cove: :north, height: 35 }
-  book.toggle_mark()
+  book.toggle_mark(sea)
   expect book.mark(3, sea) is none
 }
 
@@ -47,6 +47,8 @@ test "with every sighted duck in the bag, there's none to follow" {
   _ = sea.comb(Spot { cove: :north, height: 35 })
   book.open(sea)
   expect book.following is none and book.mark(3, sea) is none
+  book.toggle_mark(sea)
+  expect book.refusal == :no_duck
 }
 
 test "the cursor stays on the page, and in sight" (moves: List<i8>) {

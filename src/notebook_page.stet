@@ -82,11 +82,12 @@ fn draw_row(edit frame: Frame, row: Int, tide: Size, book: Notebook, sea: Sea) {
 }
 
 // Names the followed duck if it's one of these, or else the first. A ? marks a guess, and a + says
-// that there are more.
+// that there are more. The followed duck's ? always shows, so that the pencil is seen to work.
 fn label(numbers: [Number], cell: Cell, book: Notebook, sea: Sea) -> Text? {
   shown = try (numbers.first_where(number => number == book.following) else numbers.first())
   is_guess = book.mark(shown, sea) == cell
-  "{shown}".pad_start(2) + if numbers.size > 1 { "+" } else if is_guess { "?" } else { " " }
+  shows_guess = is_guess and (numbers.size == 1 or shown == book.following)
+  "{shown}".pad_start(2) + if shows_guess { "?" } else if numbers.size > 1 { "+" } else { " " }
 }
 
 fn draw_cell(edit frame: Frame, row: Int, cell: Cell, page: Rgb, book: Notebook, sea: Sea) {

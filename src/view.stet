@@ -117,7 +117,7 @@ fn show_notebook(edit app: App, rows: Size) {
   book.scroll_to_cursor(rows - notebook_page.heading_rows, sea)
   title_bar(app.game)
   ui.canvas((edit frame) => notebook_page.draw(edit frame, book, sea))
-  footer(words.report(book.following, sea), words.entry(book.cursor, sea), [
+  footer(words.report(book.following, sea), words.remark(book, sea), [
     ("←↓↑→", "trace"),
     ("tab", "next duck"),
     ("space", "pencil in"),
@@ -132,7 +132,7 @@ fn show_notebook(edit app: App, rows: Size) {
   if is_either_pressed(:down, 'j') { book.move_down(1, sea) }
   if ui.is_pressed(:tab) { book.follow_next(sea) }
   if ui.is_pressed(:tab, mods: :shift) { book.follow_previous(sea) }
-  if ui.is_pressed(:char(' ')) { book.toggle_mark() }
+  if ui.is_pressed(:char(' ')) { book.toggle_mark(sea) }
   if ui.is_pressed(:char('s')) { book.back_to_sighting(sea) }
   if ui.is_pressed(:char('?')) { app.page = :rules }
   if is_either_pressed(:escape, 'n') or ui.is_pressed(:char('q')) { app.page = :beach }

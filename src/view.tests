@@ -1,6 +1,7 @@
 // A Session runs the view with no terminal.
 import ./drift { highest, lowest }
 import ./island { Point, faces }
+import ./notebook { Cell }
 import ./players
 import ./scenery
 
@@ -109,6 +110,29 @@ test "a pencil mark is listed by the beach, until its duck is bagged or its line
   expect press(edit app, "njll n").contains("1 SW 3.6 m?")
   (keys, note) = each(("lll  ", "1 ✓ bagged"), ("wwwwwwwwwwwwww", "1 swept!"))
   expect press(edit app, keys).contains(note)
+}
+
+test "the pencil refuses a tide before the sighting or still to come, and the old mark stays" {
+  var app = on_the_beach()
+  expect press(edit app, "njljljll n").contains("1 SW 3.6 m?")
+  (keys, reason) = each(("sk", "has been seen since"), ("j".repeat(9), "still to come, so nothing"))
+  expect press(edit app, "n{keys} ").contains(reason)
+  expect not press(edit app, each("j", "l", "s", "\t", "nn")).contains("pencilled in here")
+  expect press(edit app, "n").contains("1 SW 3.6 m?")
+}
+
+test "a mark shows even in a cell that other ducks share" {
+  var app = on_the_beach()
+  _ = press(edit app, "n")
+  app.notebook.marks[2] = Cell { tide: 18, cove: :north }
+  app.notebook.cursor = Cell { tide: 18, cove: :north }
+  expect press(edit app, " ").contains("[ 1?]")
+}
+
+test "a mark where no line was left is listed as afloat, until it's rubbed out" {
+  var app = on_the_beach()
+  expect press(edit app, each("n n", "njl n")).contains(" 1 afloat?")
+  expect press(edit app, "n n").contains(" 1 sighted")
 }
 
 test "what was seen beside a duck shows in its line" {

@@ -4,7 +4,7 @@ import ./cargo { Number }
 import ./drift { Height }
 import ./game { Game, Refusal }
 import ./island { cove_name }
-import ./notebook { Cell }
+import ./notebook { Cell, Notebook, PencilRefusal }
 import ./scenery
 import ./sea { Sea }
 import ./tide_table { metres }
@@ -67,7 +67,17 @@ pub fn report(following: Number?, sea: Sea) -> Text {
   "{witness} saw No. {number} off {cove_name(seen.cove)} on {date}{company}."
 }
 
-pub fn entry(cell: Cell, sea: Sea) -> Text {
+table pencil_refusal(reason: PencilRefusal) -> Str {
+  :no_duck         => "There's no duck to pencil in."
+  :before_sighting => "This duck has been seen since then, so it can't be pencilled in here."
+  :still_to_come   => "This tide is still to come, so nothing can be pencilled in here."
+}
+
+pub fn remark(book: Notebook, sea: Sea) -> Text {
+  if book.refusal is some(reason) { pencil_refusal(reason) } else { entry(book.cursor, sea) }
+}
+
+fn entry(cell: Cell, sea: Sea) -> Text {
   cove = cove_name(cell.cove)
   if cell.tide >= sea.diary.size {
     return "This tide is still to come, and nobody knows its weather."
