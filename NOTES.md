@@ -25,6 +25,7 @@
 - Combing has to start between 06:00 and 20:00, on a line that the flood hasn't covered. Once
   started, it finds whatever was there. Walking is always possible.
 - A line that the flood has covered is shown awash, and moves at high water.
+- On a terminal of 16 colors, lines, flotsam and the player are black by day and white by night.
 - Every duck is sighted as it comes inshore. At each tide one cove, chosen at random, is watched too,
   and ducks afloat there are sighted again. The notebook keeps only a duck's last sighting.
 - A duck has at most one pencil mark, on a tide from its last sighting until now. On any other tide

@@ -1,4 +1,5 @@
 // A game, and what the player is looking at.
+import colors { ColorSupport }
 import ./cargo { Number }
 import ./drift { Height, highest }
 import ./game { Direction, Game }
@@ -16,6 +17,7 @@ pub data App {
   // What came of the last action.
   news: Text = "",
   beat: Size = 0,
+  palette: ColorSupport = :true_color,
 }
 
 pub fn App.new(seed: Int) -> App {

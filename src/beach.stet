@@ -1,5 +1,6 @@
 // Draws a cove as it looks from the sea. Each height that a high tide can have gets one row.
-import extra/tui { Frame }
+import colors { ColorSupport }
+import extra/tui { Frame, Style }
 import ./calendar { Time, dawn, day, dusk, hour }
 import ./drift { Height, highest, lowest }
 import ./flotsam { Kind }
@@ -20,7 +21,7 @@ pub const min_rows = landmark_rows + line_rows + sea_rows + 1
 const rock = rgb(0x5f5b57)
 
 // `beat` counts up as real time passes, and moves the waves.
-pub fn draw(edit frame: Frame, game: Game, standing: Height, beat: Size) {
+pub fn draw(edit frame: Frame, game: Game, standing: Height, beat: Size, palette: ColorSupport) {
   require frame.rows >= min_rows
 
   top = landmark_rows + (frame.rows - min_rows) / 2
@@ -28,12 +29,15 @@ pub fn draw(edit frame: Frame, game: Game, standing: Height, beat: Size) {
   draw_sand_and_sea(edit frame, game, top, beat)
   for height in lowest..=highest {
     row = top + highest - height
-    if game.line_at(height) is some(line) { draw_line(edit frame, row, game, height, line) }
+    if game.line_at(height) is some(line) {
+      draw_line(edit frame, row, game, height, line, palette)
+    }
+
     if not is_under_water(height, game.now) { draw_rocks(edit frame, row, game, height) }
     draw_staff(edit frame, row, height, height == standing)
   }
 
-  draw_beachcomber(edit frame, top + highest - standing, game, standing)
+  draw_beachcomber(edit frame, top + highest - standing, game, standing, palette)
   draw_signposts(edit frame, game)
 }
 
@@ -121,7 +125,22 @@ fn draw_waves(edit frame: Frame, row: Int, depth: Int, time: Time, beat: Size) {
   }
 }
 
-fn draw_line(edit frame: Frame, row: Int, game: Game, height: Height, line: Line) {
+// With only 16 colors, a thing's own color often rounds to that of the sand. So there it's black by
+// day and white by night. It isn't bold, since many terminals show bold black as gray.
+fn legible(style: Style, time: Time, palette: ColorSupport) -> Style {
+  if palette is not :ansi16 { return style }
+  color = if calendar.is_daylight(time) { ink } else { foam }
+  Style { color: color.color(), background: style.background }
+}
+
+fn draw_line(
+  edit frame: Frame,
+  row: Int,
+  game: Game,
+  height: Height,
+  line: Line,
+  palette: ColorSupport,
+) {
   wrack = scenery.wrack_of(line.tide)
   under = ground(game, height)
   color = lit(wrack.color, game.now)
@@ -132,14 +151,16 @@ fn draw_line(edit frame: Frame, row: Int, game: Game, height: Height, line: Line
   }
 
   for column in 0..frame.columns {
-    frame.put(column, row, texture(glyphs, 8 * line.tide + Int(game.cove), column), style)
+    debris = texture(glyphs, 8 * line.tide + Int(game.cove), column)
+    frame.put(column, row, debris, legible(style, game.now, palette))
   }
 
   // Each kind has its own place along the line, so none hides another.
   for kind in game.flotsam_at(height) {
     (picture, paintwork) = scenery.picture(kind)
     column = flotsam_column + Int(kind) * ((frame.columns - flotsam_column - 3) / Kind.all.size)
-    frame.put(column, row, " {picture} ", lit(paintwork, game.now).on(under, bold: true))
+    painted = lit(paintwork, game.now).on(under, bold: true)
+    frame.put(column, row, " {picture} ", legible(painted, game.now, palette))
   }
 }
 
@@ -156,11 +177,19 @@ fn draw_staff(edit frame: Frame, row: Int, height: Height, is_chosen: Bool) {
   frame.put(0, row, tide_table.metres(height), style)
 }
 
-fn draw_beachcomber(edit frame: Frame, row: Int, game: Game, height: Height) {
+fn draw_beachcomber(
+  edit frame: Frame,
+  row: Int,
+  game: Game,
+  height: Height,
+  palette: ColorSupport,
+) {
   column = staff_columns + 6
   behind_head = if height == highest { sky(game.now).1 } else { ground(game, height + 1) }
-  frame.put(column, row - 1, " O ", scarlet.on(behind_head, bold: true))
-  frame.put(column - 1, row, ` /█\ `, scarlet.on(ground(game, height), bold: true))
+  head = scarlet.on(behind_head, bold: true)
+  body = scarlet.on(ground(game, height), bold: true)
+  frame.put(column, row - 1, " O ", legible(head, game.now, palette))
+  frame.put(column - 1, row, ` /█\ `, legible(body, game.now, palette))
 }
 
 fn draw_signposts(edit frame: Frame, game: Game) {

@@ -2,6 +2,8 @@
 import sockets { FakeSignals }
 import system { FakeEnv, FakeLog, FakeStdin, FakeStdout }
 import unix { FakeTerminal }
+import extra/tui
+import ./screens
 
 with Env = FakeEnv.new(),
   Log = FakeLog.new(),
@@ -25,6 +27,24 @@ test "--seed chooses the spill" {
   Stdin.after(1s, " lll ")
   Stdin.after(2s, " qy")
   expect main() == 0 and Stdout.out.contains("You bag No. 1.")
+}
+
+test "the line that holds No. 1 can be seen on a terminal of 16 colors" {
+  run_as_written()
+  Env.arguments = ["--seed", "1"]
+  Env.vars["TERM"] = "xterm"
+  Stdin.after(1s, " lll")
+  Stdin.after(2s, "qy")
+  expect main() == 0 and not Stdout.out.contains("38;5;") and not Stdout.out.contains("38;2;")
+
+  var pane = tui.Pane.new(80, 24, 0)
+  (until_put_back, _) = Stdout.out.cut_bytes("\x1b[?1049l")
+  _ = pane.push(until_put_back)
+  rows = screens.as_shown(pane.frame(0), :true_color)
+  row = rows.first_where(each => screens.visible_text(each).starts_with("3.6 m"))
+    else panic("no 3.6 m")
+  expect row[15].style.color != :usual
+  expect row[10..48].all(glyph => glyph.char == ' ' or glyph.is_visible())
 }
 
 test "Ctrl-C isn't a success" {

@@ -79,7 +79,7 @@ fn ask_to_leave(edit app: App) {
 fn scene(app: App) {
   title_bar(app.game)
   ui.row(() => {
-    ui.canvas((edit frame) => beach.draw(edit frame, app.game, app.standing, app.beat))
+    ui.canvas((edit frame) => beach.draw(edit frame, app.game, app.standing, app.beat, app.palette))
     ui.canvas(width: :fixed(sidebar.columns), (edit frame) => {
       sidebar.draw(edit frame, app.game, app.notebook)
     })

@@ -1,17 +1,13 @@
-// A Session runs the view with no terminal.
 import ./drift { highest, lowest }
 import ./island { Point, faces }
 import ./notebook { Cell }
 import ./players
 import ./scenery
+import ./screens { frame_after, on_the_beach }
 
 fn press(edit app: App, keys: Str, size: (Int, Int) = (80, 24)) -> Text {
-  var session = ui.Session.new(size)
-  session.send_keys(keys)
-  session.render((edit provider) => with ui.View = edit provider { show(edit app) }).text()
+  frame_after(edit app, keys, size).text()
 }
-
-fn on_the_beach(seed: Int = 1) -> App { App { ..App(seed), page: :beach } }
 
 fn row_with(screen: Str, start: Str) -> Text {
   screen.lines().first_where(line => line.starts_with(start)) else panic("no {start} in {screen}")

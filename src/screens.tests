@@ -1,0 +1,87 @@
+// Types at the game, and reads its screen as a terminal would show it.
+import colors { ColorSupport }
+import extra/term_ui as ui
+import extra/tui { Color, Frame, Style }
+import ./app { App }
+import ./view
+
+pub fn on_the_beach(seed: Int = 1) -> App { App { ..App(seed), page: :beach } }
+
+// A Session runs the view with no terminal.
+pub fn frame_after(edit app: App, keys: Str, size: (Int, Int) = (80, 24)) -> Frame {
+  var session = ui.Session.new(size)
+  session.send_keys(keys)
+  session.render((edit provider) => with ui.View = edit provider { view.show(edit app) })
+}
+
+pub const palettes: [ColorSupport; 4] = [:no_color, :ansi16, :ansi256, :true_color]
+
+pub data Glyph { char: Char, style: Style }
+
+// Returns each row of cells, after the frame has been sent to a terminal with these colors.
+pub fn as_shown(frame: Frame, palette: ColorSupport) -> List<List<Glyph>> {
+  var display = tui.Display.new(tui.Modes { palette })
+  var pane = tui.Pane.new(frame.columns, frame.rows, 0)
+  _ = pane.push(display.draw(frame))
+  pane.frame(0).runs().map(row => row.flat_map(run => run.text.char_list()
+    .map(char => Glyph { char, style: run.style })))
+}
+
+const xterm_colors: [u32; 16] = [
+  0x000000, 0xcd0000, 0x00cd00, 0xcdcd00, 0x0000ee, 0xcd00cd, 0x00cdcd, 0xe5e5e5,
+  0x7f7f7f, 0xff0000, 0x00ff00, 0xffff00, 0x5c5cff, 0xff00ff, 0x00ffff, 0xffffff,
+]
+
+const cube_levels: [u8; 6] = [0, 95, 135, 175, 215, 255]
+const named_colors: [Color; 8] = [:black, :red, :green, :yellow, :blue, :magenta, :cyan, :white]
+
+// Returns what xterm paints. It brightens the first eight colors for bold text, as some others
+// don't.
+pub fn painted(color: Color, is_brightened: Bool = false) -> colors.Color {
+  if color is :rgb(red, green, blue) { return colors.rgb(red, green, blue) }
+  number = if color is :numbered(n) {
+    Int(n)
+  } else {
+    named_colors.find(color) else panic("the game always names its colors")
+  }
+
+  if number >= 232 {
+    gray = u8(8 + 10 * (number - 232))
+    return colors.rgb(gray, gray, gray)
+  }
+
+  if number >= 16 {
+    at = number - 16
+    return colors.rgb(cube_levels[at / 36], cube_levels[at / 6 % 6], cube_levels[at % 6])
+  }
+
+  [_, red, green, blue] =
+    xterm_colors[if is_brightened { number % 8 + 8 } else { number }].be_bytes()
+  colors.rgb(red, green, blue)
+}
+
+fn difference(first: colors.Color, second: colors.Color) -> F64 {
+  (a, b) = (first.to_oklab(), second.to_oklab())
+  ((a.0 - b.0).powi(2) + (a.1 - b.1).powi(2) + (a.2 - b.2).powi(2)).sqrt()
+}
+
+// How far a character stands out from its background, whether or not bold brightens it. Black on
+// white is 1, and the eye can just notice about 0.02.
+fn contrast(style: Style) -> F64 {
+  behind = painted(style.background)
+  min(
+    difference(painted(style.color), behind),
+    difference(painted(style.color, style.bold), behind),
+  )
+}
+
+// Without colors, a character is in the terminal's own, which its user can read.
+pub fn Glyph.is_visible(self) -> Bool {
+  if @char == ' ' { return false }
+  (@style.color, @style.background) == (:usual, :usual) or contrast(@style) > 0.08
+}
+
+// Returns the row with a space for each character that's lost against its background.
+pub fn visible_text(row: [Glyph]) -> Text {
+  row.map(glyph => if glyph.is_visible() { "{glyph.char}" } else { " " }).join("")
+}
