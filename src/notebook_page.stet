@@ -64,6 +64,9 @@ fn draw_row(edit frame: Frame, row: Int, tide: Size, book: Notebook, sea: Sea) {
   frame.put(0, row, when.pad_end(frame.columns), text.on(page))
   frame.put(height_column, row, tide_table.metres(height_of(tide)), text.on(page))
 
+  // A tide that's still to come has no cell to bracket, and few colors can't show the row's tint.
+  if tide == book.cursor.tide { frame.put(0, row, "›", scarlet.on(page, bold: true)) }
+
   // The later tides that would reach the cursor's line stand out.
   is_threat = tide > book.cursor.tide and height_of(tide) >= height_of(book.cursor.tide)
   (glyph, color) = if is_threat { ("■", scarlet) } else { ("▪", shallows) }

@@ -1,0 +1,128 @@
+// Each test reads the page at some point in a game, after some keys, in one of the palettes.
+import ./app { App }
+import ./cargo { Duck }
+import ./island { cove_name, faces }
+import ./notebook_reader { Row, read_rows }
+import ./players { Move }
+import ./screens { as_shown, frame_after, on_the_beach, painted, palettes, visible_text }
+
+table Stroke | keys: Str {
+  left       | "h"
+  right      | "l"
+  up         | "k"
+  down       | "j"
+  far_up     | "kkkkkkk"
+  far_down   | "jjjjjjj"
+  pencil     | " "
+  next_duck  | "\t"
+  sighting   | "s"
+}
+
+data Visit { seed: Int, moves: List<Move>, strokes: List<Stroke>, palette: u8, extra_rows: u8 }
+  where strokes.size <= 20
+
+data Page { app: App, rows: List<Row>, lines: List<Text> }
+
+fn Visit.page(self) -> Page {
+  var app = App { ..on_the_beach(@seed), palette: palettes[@palette % palettes.size] }
+  for move in @moves {
+    players.make(edit app.game, move)
+    players.make(edit app.game, players.reader(app.game))  // This one finds ducks.
+  }
+
+  keys = "n" + @strokes.map(stroke => stroke.keys).join("")
+  screen = as_shown(frame_after(edit app, keys, (80, 24 + @extra_rows / 4)), app.palette)
+  Page { app, rows: read_rows(screen), lines: screen.map(row => visible_text(row)) }
+}
+
+test "each row shows its own tide, and the cursor is always in sight" (visit: Visit) {
+  Page { app, rows, .. } = visit.page()
+  cursor = app.notebook.cursor
+  expect rows.size >= 18 and rows.any(row => row.has_cursor)
+  for at, row in rows {
+    number = app.notebook.top_row + at
+    expect row.when == "{calendar.date(745 * number)} {calendar.clock(745 * number)}"
+    expect row.height == "{height_of(number) / 10}.{height_of(number) % 10} m"
+    expect row.bar.size == height_of(number) - 29
+    expect row.has_cursor == (number == cursor.tide)
+    expect row.is_past == (745 * number <= app.game.now)
+    if app.game.sea.diary.get(number) is some(tide) {
+      expect row.wind == (tide.wind?.letters else "calm") and row.current == tide.current
+      expect row.bracketed == if row.has_cursor { cursor.cove } else { none }
+    }
+  }
+}
+
+test "a bar is red just when its tide is later than the cursor's, and at least as high" (
+  visit: Visit,
+) {
+  Page { app, rows, .. } = visit.page()
+  cursor = rows.find_where(row => row.has_cursor) else panic("no cursor")
+  for at, row in rows {
+    would_reach = at > cursor and row.height >= rows[cursor].height
+    for glyph in row.bar {
+      expect glyph.char == if would_reach { '■' } else { '▪' }
+      if app.palette is not :no_color {
+        color = painted(glyph.style.color)
+        expect (color.red() / 2 > max(color.green(), color.blue())) == would_reach
+      }
+    }
+  }
+}
+
+fn was_seen_in(duck: Duck, cell: Cell) -> Bool {
+  duck.last_seen is some(seen) and seen.tide == cell.tide and seen.cove == cell.cove
+}
+
+fn is_pencilled_in(duck: Duck, cell: Cell, book: Notebook) -> Bool {
+  book.marks.get(duck.number) == cell and duck.last_seen is some(seen) and seen.tide <= cell.tide
+}
+
+test "a cell names a missing duck just where it was last seen or is pencilled in" (visit: Visit) {
+  Page { app, rows, .. } = visit.page()
+  (book, sea) = (app.notebook, app.game.sea)
+  missing = sea.ducks.filter(duck => duck.place is not :bagged)
+  for at, row in rows {
+    tide = sea.diary.get(book.top_row + at) else continue
+    for cove in Point.all {
+      (cell, shown) = (Cell { tide: book.top_row + at, cove }, row.cells[Int(cove)])
+      here = missing.filter(duck => was_seen_in(duck, cell) or is_pencilled_in(duck, cell, book))
+      if here.is_empty() {
+        expect shown == if faces(cove, tide.wind) { "≈≈≈" } else { "·" }
+        continue
+      }
+
+      named = here.first_where(duck => duck.number == book.following) else here[0]
+      is_guess =
+        is_pencilled_in(named, cell, book) and (here.size == 1 or named.number == book.following)
+      expect shown.trim_suffix("?").trim_suffix("+") == "{named.number}"
+      expect shown.ends_with("?") == is_guess
+      expect shown.ends_with("+") == (here.size > 1 and not is_guess)
+    }
+  }
+}
+
+test "the words above and below the grid are true" (visit: Visit) {
+  Page { app, lines, .. } = visit.page()
+  (book, sea) = (app.notebook, app.game.sea)
+  sighted = sea.ducks.filter(duck => duck.place is not :bagged and duck.last_seen is not none)
+  expect lines[1].words().filter_map(word => word.to_int()) == sighted.map(duck => Int(duck.number))
+
+  (report, entry) = (lines[lines.size - 3], lines[lines.size - 2])
+  if sighted.first_where(duck => duck.number == book.following) is some(duck) {
+    seen = duck.last_seen else panic("it was sighted")
+    expect report.contains(
+      "No. {duck.number} off {cove_name(seen.cove)} on {calendar.date(745 * seen.tide)}"
+    )
+  } else {
+    expect sighted.is_empty() and report.contains("Nobody has seen")
+  }
+
+  cove = cove_name(book.cursor.cove)
+  expect entry.contains(match sea.diary.get(book.cursor.tide) {
+    none => "still to come"
+    some(tide) if faces(book.cursor.cove, tide.wind) =>
+      "onto {cove}, and this tide left a line at {tide_table.metres(tide.height)}"
+    some(_) => "No wind blew onto {cove}"
+  }) or book.refusal is not none
+}

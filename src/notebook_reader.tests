@@ -1,0 +1,57 @@
+// Reads the notebook from the screen, as a player does. Each column is found by its heading.
+import ./island { Cove, Point }
+import ./screens { Glyph, visible_text }
+
+pub data Row {
+  when: Text,
+  height: Text,
+  bar: List<Glyph>,
+  has_cursor: Bool,
+  // The rest is only written once the tide has come.
+  is_past: Bool,
+  wind: Text,
+  current: Int,
+  cells: List<Text>,
+  bracketed: Cove?,
+}
+
+// A red bar is heavier too, so that it shows without colors.
+pub fn Row.has_red_bar(self) -> Bool { @bar.any(glyph => glyph.char == '■') }
+
+fn text_at(row: [Glyph], column: Size, width: Size) -> Text {
+  visible_text(row[min(column, row.size)..].first_items(width)).trim()
+}
+
+pub fn read_rows(screen: [List<Glyph>]) -> List<Row> {
+  headings = visible_text(screen[2]) + " "
+  screen[3..screen.size - 3]
+    .filter(row => not text_at(row, 1, 3).is_empty())
+    .map(row => read_row(row, headings))
+}
+
+fn column_of(heading: Str, headings: Str) -> Size {
+  (headings.find_bytes(" {heading} ") else panic("no {heading} in {headings}")) + 1
+}
+
+fn read_row(row: [Glyph], headings: Str) -> Row {
+  (height_at, wind_at) = (column_of("Height", headings), column_of("Wind", headings))
+
+  // The last letter of a cove's heading is over the middle of its cells.
+  middles = Point.all.map(cove => column_of(cove.letters, headings) + cove.letters.size - 1)
+  cells = middles.map(middle => text_at(row, middle - 1, 3))
+  arrows = text_at(row, column_of("Current", headings), 7)
+  Row {
+    when: text_at(row, 1, height_at - 1).words().list().join(" "),
+    height: text_at(row, height_at, 5),
+    bar: row.first_items(wind_at)[height_at + 5..].filter(glyph => glyph.is_visible()),
+    has_cursor: text_at(row, 0, 1) == "›",
+    is_past: cells.all(cell => not cell.is_empty()),
+    wind: text_at(row, wind_at, 5),
+    current: arrows.count("→") - arrows.count("←"),
+    cells,
+    bracketed: Point.all.first_where(cove => {
+      text_at(row, middles[Int(cove)] - 2, 1) == "["
+        and text_at(row, middles[Int(cove)] + 2, 1) == "]"
+    }),
+  }
+}
