@@ -1,0 +1,111 @@
+// A player who has only the screen and the keys, and does what the rules page says.
+import ./app { App }
+import ./island { Point }
+import ./notebook_reader { Row, read_rows }
+import ./screens { Glyph, as_shown, frame_after, palettes, visible_text }
+
+// Only `press` touches the app.
+type Terminal { app: App, screen: List<List<Glyph>> = [], lines: List<Text> = [] }
+
+// This is tall enough to show every tide from a duck's sighting until it's found.
+const size = (80, 44)
+
+fn Terminal.press(edit self, keys: Str) {
+  @screen = as_shown(frame_after(edit @app, keys, size), @app.palette)
+  @lines = @screen.map(row => visible_text(row))
+}
+
+fn Terminal.shows(self, text: Str) -> Bool { @lines.any(line => line.contains(text)) }
+
+fn Terminal.word_after(self, start: Str) -> Text {
+  rest =
+    @lines.filter_map(line => line.cut_text(start).1).last() else panic("no {start} in {@lines}")
+  rest.cut(' ').0
+}
+
+// Returns the rows of the diary that are below the cursor.
+fn Terminal.later_tides(self) -> List<Row> {
+  rows = read_rows(@screen)
+  cursor = rows.find_where(row => row.has_cursor) else panic("there's no cursor")
+  next = rows.find_where(row => not row.is_past) else panic("the diary runs off the page")
+  rows[cursor + 1..next]
+}
+
+// Moves the cursor from a duck's sighting or mark to where it is now.
+fn trace_duck(edit terminal: Terminal) {
+  loop {
+    later = terminal.later_tides()
+    is_stranded = terminal.shows("this tide left a line")
+    down = later.find_where(row => not is_stranded or row.has_red_bar()) else return
+    current = later[down].current
+    terminal.press(
+      "j".repeat(down + 1) + (if current < 0 { "h" } else { "l" }).repeat(current.abs())
+    )
+  }
+}
+
+// Returns what the list by the beach says of each duck, in order of number.
+fn Terminal.notes(self) -> List<Text> {
+  top = @lines.find_where(line => line.contains("In the bag")) else panic("there's no list")
+  [57, 70].flat_map(
+    column => @screen[top + 1..top + 7].map(
+      row => Text(visible_text(row[column..].first_items(9)).trim())
+    )
+  )
+}
+
+fn pencil_in_ducks(edit terminal: Terminal) {
+  notes = terminal.notes()
+  terminal.press("n")
+  for at, note in notes {
+    if note is not "sighted" | "swept!" | "afloat?" { continue }
+    while terminal.word_after("saw No. ") != "{at + 1}" { terminal.press("\t") }
+    trace_duck(edit terminal)
+    if not terminal.shows("{"{at + 1}".pad_start(2)}?]") { terminal.press(" ") }
+  }
+
+  terminal.press("n")
+}
+
+// `steps` is negative if the shorter way is anticlockwise.
+data Errand { steps: Int, height: Text }
+
+fn Terminal.nearest_errand(self) -> Errand? {
+  here = Point.all.find_where(cove => @lines[0].contains("({cove.letters})")) else panic("no cove")
+  errands = @notes().filter_map(note => {
+    [letters, height, "m?"] = note.words().list() else return none
+    there = try Point.all.find_where(cove => cove.letters == letters)
+    Errand { steps: (there - here + 12) % 8 - 4, height }
+  })
+
+  errands.min_by(errand => errand.steps.abs())
+}
+
+fn comb_at(edit terminal: Terminal, height: Str) {
+  while not terminal.shows(" at {height} m") {
+    terminal.press(if terminal.word_after(" at ") < height { "k" } else { "j" })
+  }
+
+  terminal.press(" ")
+  if terminal.shows("too dark") or terminal.shows("Too late") { return terminal.press("w") }
+  expect terminal.shows("Something yellow!")
+  terminal.press(" ")
+}
+
+test "a player who sees only the screen gets the full set, and never combs in vain" {
+  seed = each(0..8)
+  var terminal = Terminal { app: App { ..App(seed), palette: palettes[seed % palettes.size] } }
+  terminal.press(" ")
+  pencil_in_ducks(edit terminal)
+  while not terminal.shows("F U L L  S E T") {
+    match terminal.nearest_errand() {
+      none => terminal.press("w")
+      some(errand) if errand.steps == 0 => comb_at(edit terminal, errand.height)
+      some(errand) => terminal.press(if errand.steps < 0 { "h" } else { "l" })
+    }
+
+    if terminal.shows("High tide:") { pencil_in_ducks(edit terminal) }
+  }
+
+  expect terminal.shows("with 0 lines combed in vain")
+}
