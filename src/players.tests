@@ -1,4 +1,4 @@
-// Two players for tests. Both know only what the screen shows, and never look at where a duck is.
+// Two players for tests. Both read the game's state, but never look at where a missing duck is.
 import ./calendar
 import ./cargo { Sighting }
 import ./drift { Height, Tide, highest, lowest }

@@ -1,4 +1,5 @@
 import ./drift { highest, lowest }
+import ./game { Refusal }
 import ./island { Point, faces }
 import ./notebook { Cell }
 import ./players
@@ -51,6 +52,62 @@ test "space combs the line underfoot, and says why if it can't" {
   expect screen.contains("You bag No. 10") and press(edit app, " ").contains(", combed.")
   expect press(edit app, " ").contains("this line already")
   expect press(edit app, "llkkkk ").contains("no duck") and app.game.combed_in_vain == 1
+}
+
+// Walks round the island until the player is beside a line that the flood has covered, by day.
+fn beside_a_flooded_line() -> App {
+  var app = on_the_beach()
+  while app.game.refusal(app.standing) != :under_water {
+    app.walk(:clockwise)
+    app.step_down()
+  }
+
+  app
+}
+
+test "a line that the flood has covered is awash, can't be combed, and goes at high water" {
+  var app = beside_a_flooded_line()
+  (height, start) = (app.standing, app.game.now)
+  screen = press(edit app, " ")
+  expect screen.contains(", awash.") and screen.contains("Flood. Next high")
+  expect screen.contains("Too late: the flood") and app.game.now == start
+  expect not press(edit app, "w").contains("awash") and app.game.line_at(height) is none
+}
+
+test "only a line that the next tide will take is ever awash" (seed: Int) {
+  var game = Game(seed)
+  for _ in 0..24 * 15 {
+    game.walk(:clockwise)
+    for height in game.line_heights() {
+      if words.underfoot(game, height).contains("awash") {
+        expect tide_table.is_rising(game.now) and tide_table.height_of(game.next_tide()) > height
+      }
+    }
+  }
+}
+
+test "space says that it's too dark, or that the cove has no line" {
+  (reason, answer) =
+    each((Refusal.too_dark, "too dark to comb"), (Refusal.no_line, "no line here to comb"))
+  var app = on_the_beach()
+  while app.game.refusal(app.standing) != reason { app.walk(:clockwise) }
+  screen = press(edit app, " ")
+  expect screen.contains(answer) and screen.contains("swept clean") == (reason is :no_line)
+}
+
+test "a cove is only called swept clean if it has no lines" (seed: Int, moves: List<players.Move>) {
+  var app = on_the_beach(seed)
+  for move in moves {
+    match move {
+      :left => app.walk(:anticlockwise)
+      :right => app.walk(:clockwise)
+      :wait => app.wait()
+      :comb(_) => app.comb()
+    }
+
+    has_lines = app.game.sea.lines.any((spot, _) => spot.cove == app.game.cove)
+    expect words.underfoot(app.game, app.standing).contains("swept clean") == not has_lines
+  }
 }
 
 test "a terminal that's too small says so, and no time passes" {
@@ -179,6 +236,35 @@ test "a whole game can be played to a full set" {
 
   expect screen.contains("F U L L  S E T") and screen.contains("the Oceanographer")
   expect screen.contains("0 lines combed in vain")
+}
+
+test "the closing title follows from how many lines were combed in vain" {
+  (in_vain, title) = each(
+    (0, "the Oceanographer"),
+    (1, "the Reader of Tides"),
+    (3, "the Reader of Tides"),
+    (4, "a Proper Beachcomber"),
+    (11, "a Proper Beachcomber"),
+    (12, "the Sandhoppers' Friend"),
+  )
+
+  var game = Game(1)
+  while game.combed_in_vain < in_vain { players.make(edit game, players.plodder(game)) }
+  while not game.is_won() { players.make(edit game, players.reader(game)) }
+
+  // The ferry landed on day 10, which counts.
+  days = game.now / (24 * 60) - 8
+  var app = App { game, page: :find([1]) }
+  screen = press(edit app, " ")
+  expect screen.contains("Every duck in {days} days, with {in_vain} line")
+  expect screen.contains("The islanders call you {title}. This was seed 1.")
+}
+
+test "q leaves at once from the full set" {
+  var app = App { ..App(1), page: :full_set }, session = ui.Session.new((80, 24))
+  session.send_keys("q")
+  _ = session.render((edit provider) => with ui.View = edit provider { show(edit app) })
+  expect session.has_quit()
 }
 
 test "no keys break the screen or cut its words short" (
