@@ -12,6 +12,9 @@ import ./tide_table
 pub const columns = 27
 const chart_rows = 13
 
+// In 16 colors, `shallows` itself is the same as the deep water.
+const spray = shallows.toward(foam, 35)
+
 // Where a cove's letters go, and how a wind from there is drawn.
 data Bearing { column: Int, row: Int, arrow: Char }
 
@@ -71,7 +74,7 @@ fn draw_chart(edit frame: Frame, game: Game) {
     for column in 0..columns {
       (upper, lower) = (terrain(column, 2 * row), terrain(column, 2 * row + 1))
       if upper == deep and lower == deep {
-        frame.put(column, row, paint.texture(gusts, row, column), shallows.on(deep))
+        frame.put(column, row, paint.texture(gusts, row, column), spray.on(deep))
       } else {
         frame.put(column, row, if upper == lower { " " } else { "▀" }, upper.on(lower))
       }

@@ -4,7 +4,7 @@ import ./island { Point, faces }
 import ./notebook { Cell }
 import ./players
 import ./scenery
-import ./screens { frame_after, on_the_beach }
+import ./screens { as_shown, frame_after, on_the_beach, palettes }
 
 fn press(edit app: App, keys: Str, size: (Int, Int) = (80, 24)) -> Text {
   frame_after(edit app, keys, size).text()
@@ -277,5 +277,15 @@ test "no keys break the screen or cut its words short" (
   for group in choices.chunks(10) {
     typed = group.map(choice => "{keys[choice % keys.size]}").join("")
     expect not press(edit app, typed, (80 + extra.0 / 8, 24 + extra.1 / 16)).contains("…")
+  }
+}
+
+test "every letter and digit can be read, on every page and in any palette" {
+  var app = App { ..on_the_beach(), palette: each(palettes) }
+  _ = press(edit app, "njljl \t \tjl n  ")  // This bags a duck, and makes three marks.
+  app.page = each(:rules, :beach, :notebook, :find([1, 2]), :full_set, :leaving)
+  for row in as_shown(frame_after(edit app, ""), app.palette) {
+    lettering = row.filter(glyph => glyph.char is 'a'..='z' | 'A'..='Z' | '0'..='9')
+    expect lettering.all(glyph => glyph.is_visible())
   }
 }

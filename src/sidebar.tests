@@ -1,0 +1,50 @@
+import ./notebook { Cell }
+import ./players { Move }
+import ./screens { as_shown, frame_after, on_the_beach, palettes, visible_text }
+
+// What the list should say of a mark. This reads only the diary, so it can't tell if a mark is
+// right.
+fn note_for(mark: Cell, sea: Sea) -> Text {
+  tide = sea.diary[mark.tide]
+  if not faces(mark.cove, tide.wind) { return "afloat?" }
+  if sea.diary[mark.tide + 1..].any(later => later.height >= tide.height) { return "swept!" }
+  "{mark.cove.letters} {tide_table.metres(tide.height)}?"
+}
+
+test "the list says what the diary says of each mark, and no more" (
+  seed: Int,
+  moves: List<Move>,
+  marks: [(u8, Point); full_set],
+) {
+  var app = on_the_beach(seed)
+  for move in moves { players.make(edit app.game, move) }
+  sea = app.game.sea
+  for at, (tides_ago, cove) in marks {
+    app.notebook.marks[at + 1] = Cell { tide: sea.diary.size - 1 - Int(tides_ago) % 16, cove }
+  }
+
+  screen = frame_after(edit app, "").text()
+  for duck in sea.ducks {
+    mark = app.notebook.marks[duck.number]
+    note = match duck.last_seen {
+      none => "no word"
+      some(_) if duck.place is :bagged => "✓ bagged"
+      some(seen) if seen.tide > mark.tide => "sighted"
+      some(_) => note_for(mark, sea)
+    }
+
+    expect screen.contains(" {duck.number} {note}")
+  }
+}
+
+test "the chart's arrows show the last tide's wind, in any palette" {
+  var app = on_the_beach()
+  app.palette = each(palettes)
+  for _ in 0..30 {
+    rows = as_shown(frame_after(edit app, "w"), app.palette)[1..1 + chart_rows]
+    chart = rows.map(row => visible_text(row[min(80 - columns, row.size)..])).join("")
+    for at, arrow in ["↓", "↙", "←", "↖", "↑", "↗", "→", "↘"] {
+      expect chart.contains(arrow) == (app.game.sea.diary.last()?.wind == Point.all[at])
+    }
+  }
+}
