@@ -213,6 +213,21 @@ test "a high tide is announced, with any sighting" {
   expect not press(edit app, "l").contains("High tide:")
 }
 
+test "the title bar's forecast comes true, and the news gives that tide's wind" {
+  var app = on_the_beach(each(0..3))
+  for _ in 0..30 {
+    is_day = calendar.is_daylight(app.game.now)
+    (before, after) = (press(edit app, ""), press(edit app, "w"))
+    if not is_day { continue }  // That wait ended at dawn, and not at the tide.
+
+    tide = app.game.sea.diary.last() else panic("a tide has just come")
+    height = tide_table.metres(tide.height)
+    wind = if tide.wind is some(from) { "wind {from.letters}" } else { "calm" }
+    expect before.contains("Next high {height} at {calendar.clock(app.game.now)}")
+    expect after.contains("High tide: {height}, {wind}.")
+  }
+}
+
 test "q asks first" {
   var app = on_the_beach()
   expect press(edit app, "q").contains("Take the ferry home?")
