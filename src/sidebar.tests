@@ -48,3 +48,14 @@ test "the chart's arrows show the last tide's wind, in any palette" {
     }
   }
 }
+
+test "the chart lights up just the coves that faced the last tide's wind" (seed: Int) {
+  game = Game(seed)
+  var frame = Frame.new((columns, chart_rows))
+  draw_chart(edit frame, game)
+  lit = frame.runs().flat_map(row => row.filter(run => run.style.background == foam.color()))
+  for cove in Point.all {
+    is_windward = faces(cove, game.sea.diary.last()?.wind)
+    expect lit.any(run => run.text == cove.letters) == (is_windward and cove != game.cove)
+  }
+}

@@ -230,7 +230,7 @@ test "the title bar's forecast comes true, and the news gives that tide's wind" 
 
 test "q asks first" {
   var app = on_the_beach()
-  expect press(edit app, "q").contains("Take the ferry home?")
+  expect press(edit app, each("q", "?q")).contains("Take the ferry home?")
   expect press(edit app, "n").contains("A line of")
 }
 
