@@ -36,22 +36,43 @@ since. Press Space to pencil that in, `n`, → three times, and Space to comb.
 ## What's proved
 For any tides, wind and current:
 - Each of the twelve numbers belongs to exactly one duck, which is afloat, ashore or in the bag. No
-  tide puts a duck in the bag or takes one out.
+  tide puts a duck in the bag, and nothing takes one out.
 - A tide leaves a stranded duck or piece of flotsam alone unless it reaches its height. Whatever is
   loose inshore goes just as far as the current, and lands at the tide's height exactly when that
   cove faces the wind.
-- Replaying the diary from a missing duck's last sighting gives where it is now. A duck that nobody
-  has sighted is still far out.
-- A tide removes just the lines that it reaches, and leaves one on each windward cove. Every stranded
-  duck is in a line that hasn't been combed.
-- Combing a line bags all of its ducks and moves no other duck or flotsam. A refused combing costs
-  no time.
+- Replaying the diary from a missing duck's last sighting gives where it is now, and it's still with
+  any flotsam that it was then seen beside. A duck that nobody has sighted is still far out.
+- A tide leaves a line on each windward cove, which lasts just until a later tide is as high. There
+  are no other lines. Every stranded duck is in a line that hasn't been combed.
+
+For any seed, and whatever the player does:
+- A high tide comes every 12 hours 25 minutes, at the height that the tide table gives.
+- A walk takes an hour, to the next cove. A wait ends at the next high tide, or at night at dawn.
+  Meanwhile ducks, flotsam and lines change only by the tides that fall in that time.
+- Combing works exactly when there's an uncombed line at that height on the player's cove, in
+  daylight, that the water hasn't covered. Where the water is between high tides is only tested.
+- It bags all of that line's ducks and no others, marks the line combed, and takes four hours. Any
+  other change to ducks, flotsam or lines is by a tide in those hours. It counts as in vain just if
+  the line had no duck. A refused combing changes nothing in the game, and costs no time.
+- The game counts as won just when every duck is in the bag.
+- The pencil works on just the tides from a missing duck's last sighting until now. It moves or rubs
+  out that duck's mark alone, and when it refuses, every mark stays.
+
+The proofs stop at the game's state. None is about the screen, or about which action a key calls and
+for which line. They cover calls that return, so they don't rule out a panic.
 
 ## What's only tested
-- That the screen shows the diary and the lines truly, and that the keys do what they say.
-- The tide table, the water's level, and that each tide comes at its time.
-- That a duck stays with the flotsam that it was seen beside.
-- That a player who reads the notebook gets the full set without combing in vain, on average in less
-  than half the days that it takes to comb every line.
+- That the keys do what they say.
+- That the beach shows each line and its flotsam at the right height, and that they stand out from
+  every sand, by day and night, wet, dry or awash. That's tried with no colors, 16, 256 and full
+  color. The tests use xterm's 16, and a terminal's own theme may differ.
+- That the notebook's rows, red bars, sightings and marks are true, in each of those palettes, and so
+  are the list by the beach, the forecast and the closing title.
+- The tide table's heights, and the water's level between high tides.
+- That a player who sees only the screen, and follows the rules page, gets the full set without
+  combing in vain. That's eight seeds, on a terminal of 80 by 44.
+- That one who reads the diary from the game's state does so for any seed tried, and on average in
+  less than half the days that it takes to comb every line.
 
-Indexes and arithmetic that the compiler can't prove safe are checked at run time.
+Indexes and arithmetic that the compiler can't prove safe are checked at run time, as is that each
+height in the tide table is from 3.0 to 4.3 m.
