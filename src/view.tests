@@ -95,6 +95,13 @@ test "space says that it's too dark, or that the cove has no line" {
   expect screen.contains(answer) and screen.contains("swept clean") == (reason is :no_line)
 }
 
+test "a refusal doesn't follow the player to the next line" {
+  var app = on_the_beach()
+  expect press(edit app, "   ").contains("this line already")
+  screen = press(edit app, "j")
+  expect screen.contains("red dulse at 3.3 m.") and not screen.contains("this line already")
+}
+
 test "a cove is only called swept clean if it has no lines" (seed: Int, moves: List<players.Move>) {
   var app = on_the_beach(seed)
   for move in moves {
