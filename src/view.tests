@@ -1,3 +1,4 @@
+import random
 import ./drift { highest, lowest }
 import ./game { Refusal }
 import ./island { Point, faces }
@@ -100,6 +101,23 @@ test "a refusal doesn't follow the player to the next line" {
   expect press(edit app, "   ").contains("this line already")
   screen = press(edit app, "j")
   expect screen.contains("red dulse at 3.3 m.") and not screen.contains("this line already")
+}
+
+test "whatever the footer says of a line is true of the one underfoot" {
+  seed = each(0..8)
+  strokes = ["h", "l", "j", "k", "w", " \r", " \r", "nn"]
+  var app = on_the_beach(seed), rng = random.new(seed)
+  for _ in 0..150 {
+    screen = press(edit app, strokes[rng.below(strokes.size)])
+    for reason in Refusal.all {
+      if screen.contains(words.refusal(reason)) { expect app.game.refusal(app.standing) == reason }
+    }
+
+    // A tide may have taken the line while it was being combed.
+    if screen.contains("no duck") and not screen.contains("High tide:") {
+      expect app.game.line_at(app.standing)?.is_combed == true
+    }
+  }
 }
 
 test "a cove is only called swept clean if it has no lines" (seed: Int, moves: List<players.Move>) {
