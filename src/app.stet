@@ -14,7 +14,7 @@ pub data App {
   notebook: Notebook = Notebook {},
   // The line that the player is beside. Moving between a cove's lines takes no time.
   standing: Height = highest,
-  // What came of the last action.
+  // What came of the last action. It may speak of "this line", so a step clears it.
   news: Text = "",
   beat: Size = 0,
   palette: ColorSupport = :true_color,
@@ -38,11 +38,13 @@ fn App.step_to_nearest(edit self, is_allowed: fn(Height) -> Bool) {
 }
 
 pub fn App.step_up(edit self) {
+  @news = ""
   from = @standing
   @step_to_nearest(height => height > from)
 }
 
 pub fn App.step_down(edit self) {
+  @news = ""
   from = @standing
   @step_to_nearest(height => height < from)
 }
