@@ -207,6 +207,12 @@ test "a mark shows even in a cell that other ducks share" {
   expect press(edit app, " ").contains("[ 1?]")
 }
 
+test "one duck's mark doesn't hide the line from a player who is tracing another" {
+  var app = on_the_beach()
+  row = row_with(press(edit app, "njljl \t"), " Sat 6  16:35")
+  expect row.char_list()[60..63] == ['≈', '1', '?']
+}
+
 test "a mark where no line was left is listed as afloat, until it's rubbed out" {
   var app = on_the_beach()
   expect press(edit app, each("n n", "njl n")).contains(" 1 afloat?")
