@@ -1,6 +1,6 @@
 // Each test reads the page at some point in a game, after some keys, in one of the palettes.
 import ./app { App }
-import ./cargo { Duck }
+import ./cargo { Duck, full_set }
 import ./island { cove_name, faces }
 import ./notebook_reader { Row, read_rows }
 import ./players { Move }
@@ -98,6 +98,26 @@ test "a cell names a missing duck just where it was last seen or is pencilled in
       expect shown.trim_suffix("?").trim_suffix("+") == "{named.number}"
       expect shown.ends_with("?") == is_guess
       expect shown.ends_with("+") == (here.size > 1 and not is_guess)
+    }
+  }
+}
+
+test "a cell shows ≈ just where its tide left a line, whatever is pencilled in" (
+  seed: Int,
+  marks: [(u8, Point); full_set],
+  palette: u8,
+) {
+  var app = App { ..on_the_beach(seed), palette: palettes[palette % palettes.size] }
+  diary = app.game.sea.diary
+  for at, (tides_ago, cove) in marks {
+    app.notebook.marks[at + 1] = Cell { tide: diary.size - 1 - Int(tides_ago) % 3, cove }
+  }
+
+  frame = frame_after(edit app, "n", (80, 60))
+  rows = read_rows(as_shown(frame, app.palette))
+  for number, tide in diary {
+    for cove in Point.all {
+      expect rows[number].cells[Int(cove)].contains("≈") == faces(cove, tide.wind)
     }
   }
 }

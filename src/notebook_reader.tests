@@ -18,6 +18,8 @@ pub data Row {
 // A red bar is heavier too, so that it shows without colors.
 pub fn Row.has_red_bar(self) -> Bool { @bar.any(glyph => glyph.char == '■') }
 
+pub fn Row.cursor_cell(self) -> Text? { @cells[Int(try @bracketed)] }
+
 fn text_at(row: [Glyph], column: Size, width: Size) -> Text {
   visible_text(row[min(column, row.size)..].first_items(width)).trim()
 }

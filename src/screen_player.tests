@@ -23,6 +23,10 @@ fn Terminal.word_after(self, start: Str) -> Text {
   rest.cut(' ').0
 }
 
+fn Terminal.cursor_cell(self) -> Text {
+  read_rows(@screen).filter_map(row => row.cursor_cell()).first() else panic("no cell is bracketed")
+}
+
 // Returns the rows of the diary that are below the cursor.
 fn Terminal.later_tides(self) -> List<Row> {
   rows = read_rows(@screen)
@@ -35,7 +39,7 @@ fn Terminal.later_tides(self) -> List<Row> {
 fn trace_duck(edit terminal: Terminal) {
   loop {
     later = terminal.later_tides()
-    is_stranded = terminal.shows("this tide left a line")
+    is_stranded = terminal.cursor_cell().contains("≈")
     down = later.find_where(row => not is_stranded or row.has_red_bar()) else return
     current = later[down].current
     terminal.press(
