@@ -30,6 +30,8 @@
   and ducks afloat there are sighted again. The notebook keeps only a duck's last sighting.
 - A duck has at most one pencil mark, on a tide from its last sighting until now. On any other tide
   the pencil refuses, says why, and leaves the old mark.
+- A notebook cell shows ≈ wherever its tide left a line, even under a mark, as in `≈1?`. For Nos. 10
+  to 12 that leaves no room for the ? of a guess or the + of a shared cell, so they show as `10≈`.
 - A sighting cancels a pencil mark on an earlier tide. The list by the beach says when a marked line
   has been swept away, but never whether a mark is right.
 - Six big things, such as a buoy, drift as the ducks do and show in their lines. They can't be taken.

@@ -85,12 +85,17 @@ fn draw_row(edit frame: Frame, row: Int, tide: Size, book: Notebook, sea: Sea) {
 }
 
 // Names the followed duck if it's one of these, or else the first. A ? marks a guess, and a + says
-// that there are more. The followed duck's ? always shows, so that the pencil is seen to work.
+// that there are more. The followed duck's ? comes first, so that the pencil is seen to work.
 fn label(numbers: [Number], cell: Cell, book: Notebook, sea: Sea) -> Text? {
   shown = try (numbers.first_where(number => number == book.following) else numbers.first())
   is_guess = book.mark(shown, sea) == cell
   shows_guess = is_guess and (numbers.size == 1 or shown == book.following)
-  "{shown}".pad_start(2) + if shows_guess { "?" } else if numbers.size > 1 { "+" } else { " " }
+  sign = if shows_guess { "?" } else if numbers.size > 1 { "+" } else { " " }
+  if cell.spot(sea) is none { return "{shown}{sign}".pad_start(3) }
+
+  // Other ducks are traced through this cell, so its line has to show, even in place of the sign.
+  // No duck is sighted where a line was left, so a number there can only be a guess.
+  if shown < 10 { "≈{shown}{sign}" } else { "{shown}≈" }
 }
 
 fn draw_cell(edit frame: Frame, row: Int, cell: Cell, page: Rgb, book: Notebook, sea: Sea) {

@@ -95,9 +95,12 @@ test "a cell names a missing duck just where it was last seen or is pencilled in
       named = here.first_where(duck => duck.number == book.following) else here[0]
       is_guess =
         is_pencilled_in(named, cell, book) and (here.size == 1 or named.number == book.following)
-      expect shown.trim_suffix("?").trim_suffix("+") == "{named.number}"
-      expect shown.ends_with("?") == is_guess
-      expect shown.ends_with("+") == (here.size > 1 and not is_guess)
+      sign = if is_guess { "?" } else if here.size > 1 { "+" } else { "" }
+      expect shown == match (faces(cove, tide.wind), named.number) {
+        (false, _) => "{named.number}{sign}"
+        (true, 1..=9) => "≈{named.number}{sign}"
+        (true, _) => "{named.number}≈"
+      }
     }
   }
 }

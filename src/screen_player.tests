@@ -65,7 +65,8 @@ fn pencil_in_ducks(edit terminal: Terminal) {
     if note is not "sighted" | "swept!" | "afloat?" { continue }
     while terminal.word_after("saw No. ") != "{at + 1}" { terminal.press("\t") }
     trace_duck(edit terminal)
-    if not terminal.shows("{"{at + 1}".pad_start(2)}?]") { terminal.press(" ") }
+    pencilled = ["{at + 1}?", "≈{at + 1}?", "{at + 1}≈"]
+    if not pencilled.has(terminal.cursor_cell()) { terminal.press(" ") }
   }
 
   terminal.press("n")

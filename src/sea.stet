@@ -27,6 +27,11 @@ pub type Sea {
   // The notebook never lies.
   claim every duck in @ducks { is_traceable(duck, @diary) }
 
+  // No duck is reported afloat where that tide stranded everything.
+  claim every duck in @ducks {
+    if duck.last_seen is some(seen) { not faces(seen.cove, @diary[seen.tide].wind) }
+  }
+
   // Every stranded duck lies in a line that hasn't been combed.
   claim every duck in @ducks { can_be_found(duck.place, @lines) }
 
