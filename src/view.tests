@@ -158,6 +158,15 @@ test "the notebook shows each tide's height, wind, current and windward coves" (
   expect screen.lines()[3 + app.game.sea.diary.size].contains("the next tide")
 }
 
+test "the notebook names a red bar that's below the page" {
+  var app = on_the_beach()
+
+  // No. 2 was seen at 3.9 m on Fri 5, and the next tide that was as high came 19 tides later.
+  screen = press(edit app, "w".repeat(30) + "n\t")
+  expect screen.contains("›Fri 5  15:45  3.9 m") and not screen.contains("■")
+  expect screen.contains("Red bar ↓ Mon 15 11:40")
+}
+
 test "Tab and Shift-Tab put the cursor on each sighting, and reading takes no time" {
   var app = on_the_beach()
   first = press(edit app, "n")
