@@ -2,7 +2,7 @@
 import ./app { App }
 import ./cargo { Duck, full_set }
 import ./island { cove_name, faces }
-import ./notebook_reader { Row, read_rows }
+import ./notebook_reader { Row, read_rows, red_bar_below }
 import ./players { Move }
 import ./screens { as_shown, frame_after, on_the_beach, painted, palettes, visible_text }
 
@@ -70,6 +70,17 @@ test "a bar is red just when its tide is later than the cursor's, and at least a
   }
 }
 
+test "the first tide that reaches the cursor's is on the page, or else is named" (visit: Visit) {
+  Page { app, rows, lines } = Visit { ..visit, extra_rows: each(0, visit.extra_rows) }.page()
+  book = app.notebook
+  var first = book.cursor.tide + 1
+  while height_of(first) < height_of(book.cursor.tide) { first += 1 }
+
+  is_below = book.top_row + rows.size <= first < notebook.row_count(app.game.sea)
+  when = "{calendar.date(745 * first)} {calendar.clock(745 * first)}"
+  expect red_bar_below(lines) == if is_below { when } else { none }
+}
+
 fn was_seen_in(duck: Duck, cell: Cell) -> Bool {
   duck.last_seen is some(seen) and seen.tide == cell.tide and seen.cove == cell.cove
 }
@@ -129,7 +140,8 @@ test "the words above and below the grid are true" (visit: Visit) {
   Page { app, lines, .. } = visit.page()
   (book, sea) = (app.notebook, app.game.sea)
   sighted = sea.ducks.filter(duck => duck.place is not :bagged and duck.last_seen is not none)
-  expect lines[1].words().filter_map(word => word.to_int()) == sighted.map(duck => Int(duck.number))
+  (tabs, _) = lines[1].cut_text("Red bar")
+  expect tabs.words().filter_map(word => word.to_int()) == sighted.map(duck => Int(duck.number))
 
   (report, entry) = (lines[lines.size - 3], lines[lines.size - 2])
   if sighted.first_where(duck => duck.number == book.following) is some(duck) {

@@ -20,6 +20,9 @@ pub fn Row.has_red_bar(self) -> Bool { @bar.any(glyph => glyph.char == '■') }
 
 pub fn Row.cursor_cell(self) -> Text? { @cells[Int(try @bracketed)] }
 
+// Returns the date and time of the red bar that the page has no room for.
+pub fn red_bar_below(lines: [Text]) -> Text? { (try lines[1].cut_text("Red bar ↓").1).trim() }
+
 fn text_at(row: [Glyph], column: Size, width: Size) -> Text {
   visible_text(row[min(column, row.size)..].first_items(width)).trim()
 }

@@ -1,17 +1,14 @@
 // A player who has only the screen and the keys, and does what the rules page says.
 import ./app { App }
 import ./island { Point }
-import ./notebook_reader { Row, read_rows }
+import ./notebook_reader { Row, read_rows, red_bar_below }
 import ./screens { Glyph, as_shown, frame_after, palettes, visible_text }
 
 // Only `press` touches the app.
-type Terminal { app: App, screen: List<List<Glyph>> = [], lines: List<Text> = [] }
-
-// This is tall enough to show every tide from a duck's sighting until it's found.
-const size = (80, 44)
+type Terminal { app: App, rows: Int, screen: List<List<Glyph>> = [], lines: List<Text> = [] }
 
 fn Terminal.press(edit self, keys: Str) {
-  @screen = as_shown(frame_after(edit @app, keys, size), @app.palette)
+  @screen = as_shown(frame_after(edit @app, keys, (80, @rows)), @app.palette)
   @lines = @screen.map(row => visible_text(row))
 }
 
@@ -27,24 +24,41 @@ fn Terminal.cursor_cell(self) -> Text {
   read_rows(@screen).filter_map(row => row.cursor_cell()).first() else panic("no cell is bracketed")
 }
 
-// Returns the rows of the diary that are below the cursor.
-fn Terminal.later_tides(self) -> List<Row> {
+fn Terminal.rows_below_cursor(self) -> List<Row> {
   rows = read_rows(@screen)
   cursor = rows.find_where(row => row.has_cursor) else panic("there's no cursor")
-  next = rows.find_where(row => not row.is_past) else panic("the diary runs off the page")
-  rows[cursor + 1..next]
+  rows[cursor + 1..]
+}
+
+// Returns the first day, hour and minute in a text such as "Wed 10, 08:00".
+fn time_in(text: Str) -> List<Int> {
+  numbers = text.replace(":", " ").replace(",", " ").words().filter_map(word => word.to_int())
+  numbers[..3]
+}
+
+// Moves the cursor down to the next tide that moved a duck from its cell, if one has come.
+fn go_to_next_move(edit terminal: Terminal) -> Row? {
+  is_stranded = terminal.cursor_cell().contains("≈")
+  rows = terminal.rows_below_cursor()
+  on_page = rows.first_where(row => not is_stranded or row.has_red_bar())?.when
+  when = on_page else try red_bar_below(terminal.lines)
+  if time_in(when) > time_in(terminal.lines[0]) { return none }
+
+  loop {
+    below = terminal.rows_below_cursor()
+    if below.find_where(row => row.when == when) is some(at) {
+      terminal.press("j".repeat(at + 1))
+      return below[at]
+    }
+
+    terminal.press("j".repeat(below.size))
+  }
 }
 
 // Moves the cursor from a duck's sighting or mark to where it is now.
 fn trace_duck(edit terminal: Terminal) {
-  loop {
-    later = terminal.later_tides()
-    is_stranded = terminal.cursor_cell().contains("≈")
-    down = later.find_where(row => not is_stranded or row.has_red_bar()) else return
-    current = later[down].current
-    terminal.press(
-      "j".repeat(down + 1) + (if current < 0 { "h" } else { "l" }).repeat(current.abs())
-    )
+  while go_to_next_move(edit terminal) is some(row) {
+    terminal.press((if row.current < 0 { "h" } else { "l" }).repeat(row.current.abs()))
   }
 }
 
@@ -99,10 +113,16 @@ fn comb_at(edit terminal: Terminal, height: Str) {
 
 test "a player who sees only the screen gets the full set, and never combs in vain" {
   seed = each(0..8)
-  var terminal = Terminal { app: App { ..App(seed), palette: palettes[seed % palettes.size] } }
-  terminal.press(" ")
+
+  // One who dawdles at first has to trace ducks that lay still from one spring tide to the next.
+  (rows, waits) = each((44, 0), (24, 0), (24, 70))
+  app = App { ..App(seed), palette: palettes[seed % palettes.size] }
+  var terminal = Terminal { app, rows }
+  terminal.press(" " + "w".repeat(waits))
   pencil_in_ducks(edit terminal)
+  first_day = time_in(terminal.lines[0])[0]
   while not terminal.shows("F U L L  S E T") {
+    expect time_in(terminal.lines[0])[0] < first_day + 30
     match terminal.nearest_errand() {
       none => terminal.press("w")
       some(errand) if errand.steps == 0 => comb_at(edit terminal, errand.height)
