@@ -28,6 +28,7 @@
 - On a terminal of 16 colors, lines, flotsam and the player are black by day and white by night.
 - Every duck is sighted as it comes inshore. At each tide one cove, chosen at random, is watched too,
   and ducks afloat there are sighted again. The notebook keeps only a duck's last sighting.
+- If the first red bar is below the notebook's page, the top right corner gives its date and time.
 - A duck has at most one pencil mark, on a tide from its last sighting until now. On any other tide
   the pencil refuses, says why, and leaves the old mark.
 - A notebook cell shows ≈ wherever its tide left a line, even under a mark, as in `≈1?`. For Nos. 10

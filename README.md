@@ -70,7 +70,7 @@ for which line. They cover calls that return, so they don't rule out a panic.
   are the list by the beach, the forecast and the closing title.
 - The tide table's heights, and the water's level between high tides.
 - That a player who sees only the screen, and follows the rules page, gets the full set without
-  combing in vain. That's eight seeds, on a terminal of 80 by 44.
+  combing in vain. That's eight seeds, at 80 by 44 and 80 by 24, and also after idling for weeks.
 - That one who reads the diary from the game's state does so for any seed tried, and on average in
   less than half the days that it takes to comb every line.
 

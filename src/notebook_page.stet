@@ -16,6 +16,7 @@ const wind_column = 36
 const current_column = 42
 const grid_column = 47
 const cell_width = 4
+const grid_end = grid_column + cell_width * Point.all.size
 
 const weed = rgb(0xc5d3a0)
 
@@ -27,6 +28,28 @@ pub fn draw(edit frame: Frame, book: Notebook, sea: Sea) {
   for tide in book.top_row..end {
     draw_row(edit frame, heading_rows + tide - book.top_row, tide, book, sea)
   }
+
+  if first_threat(book.cursor, sea) is some(tide) and tide >= end { point_below(edit frame, tide) }
+}
+
+// Whether this tide comes after the cursor's, and would reach its line.
+fn is_threat(tide: Size, cursor: Cell) -> Bool {
+  tide > cursor.tide and height_of(tide) >= height_of(cursor.tide)
+}
+
+fn first_threat(cursor: Cell, sea: Sea) -> Size? {
+  for tide in cursor.tide..notebook.row_count(sea) {
+    if is_threat(tide, cursor) { return tide }
+  }
+
+  none
+}
+
+// The player can't scroll down to look for a red bar, since the bars change as the cursor moves.
+fn point_below(edit frame: Frame, tide: Size) {
+  time = time_of(tide)
+  text = "Red bar ↓ {calendar.date(time)} {calendar.clock(time)}"
+  frame.put(grid_end - text.char_count(), 0, text, scarlet.on(paper, bold: true))
 }
 
 fn draw_tabs(edit frame: Frame, book: Notebook, sea: Sea) {
@@ -67,9 +90,7 @@ fn draw_row(edit frame: Frame, row: Int, tide: Size, book: Notebook, sea: Sea) {
   // A tide that's still to come has no cell to bracket, and few colors can't show the row's tint.
   if tide == book.cursor.tide { frame.put(0, row, "›", scarlet.on(page, bold: true)) }
 
-  // The later tides that would reach the cursor's line stand out.
-  is_threat = tide > book.cursor.tide and height_of(tide) >= height_of(book.cursor.tide)
-  (glyph, color) = if is_threat { ("■", scarlet) } else { ("▪", shallows) }
+  (glyph, color) = if is_threat(tide, book.cursor) { ("■", scarlet) } else { ("▪", shallows) }
   frame.put(bar_column, row, glyph.repeat(height_of(tide) - lowest + 1), color.on(page))
 
   weather = sea.diary.get(tide) else {
