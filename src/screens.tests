@@ -27,17 +27,35 @@ pub fn as_shown(frame: Frame, palette: ColorSupport) -> List<List<Glyph>> {
     .map(char => Glyph { char, style: run.style })))
 }
 
-const xterm_colors: [u32; 16] = [
+// What a terminal paints for each of the 16 colors.
+type Theme = [u32; 16]
+
+const xterm: Theme = [
   0x000000, 0xcd0000, 0x00cd00, 0xcdcd00, 0x0000ee, 0xcd00cd, 0x00cdcd, 0xe5e5e5,
   0x7f7f7f, 0xff0000, 0x00ff00, 0xffff00, 0x5c5cff, 0xff00ff, 0x00ffff, 0xffffff,
 ]
 
+const vga: Theme = [
+  0x000000, 0xaa0000, 0x00aa00, 0xaa5500, 0x0000aa, 0xaa00aa, 0x00aaaa, 0xaaaaaa,
+  0x555555, 0xff5555, 0x55ff55, 0xffff55, 0x5555ff, 0xff55ff, 0x55ffff, 0xffffff,
+]
+
+const tango: Theme = [
+  0x2e3436, 0xcc0000, 0x4e9a06, 0xc4a000, 0x3465a4, 0x75507b, 0x06989a, 0xd3d7cf,
+  0x555753, 0xef2929, 0x8ae234, 0xfce94f, 0x729fcf, 0xad7fa8, 0x34e2e2, 0xeeeeec,
+]
+
+const solarized: Theme = [
+  0x073642, 0xdc322f, 0x859900, 0xb58900, 0x268bd2, 0xd33682, 0x2aa198, 0xeee8d5,
+  0x002b36, 0xcb4b16, 0x586e75, 0x657b83, 0x839496, 0x6c71c4, 0x93a1a1, 0xfdf6e3,
+]
+
+const themes = [xterm, vga, tango, solarized]
 const cube_levels: [u8; 6] = [0, 95, 135, 175, 215, 255]
 const named_colors: [Color; 8] = [:black, :red, :green, :yellow, :blue, :magenta, :cyan, :white]
 
-// Returns what xterm paints. It brightens the first eight colors for bold text, as some others
-// don't.
-pub fn painted(color: Color, is_brightened: Bool = false) -> colors.Color {
+// Returns what a terminal paints. Some brighten the first eight colors for bold text.
+pub fn painted(color: Color, theme: Theme = xterm, is_brightened: Bool = false) -> colors.Color {
   if color is :rgb(red, green, blue) { return colors.rgb(red, green, blue) }
   number = if color is :numbered(n) {
     Int(n)
@@ -55,8 +73,7 @@ pub fn painted(color: Color, is_brightened: Bool = false) -> colors.Color {
     return colors.rgb(cube_levels[at / 36], cube_levels[at / 6 % 6], cube_levels[at % 6])
   }
 
-  [_, red, green, blue] =
-    xterm_colors[if is_brightened { number % 8 + 8 } else { number }].be_bytes()
+  [_, red, green, blue] = theme[if is_brightened { number % 8 + 8 } else { number }].be_bytes()
   colors.rgb(red, green, blue)
 }
 
@@ -67,18 +84,19 @@ fn difference(first: colors.Color, second: colors.Color) -> F64 {
 
 // How far a character stands out from its background, whether or not bold brightens it. Black on
 // white is 1, and the eye can just notice about 0.02.
-fn contrast(style: Style) -> F64 {
-  behind = painted(style.background)
+fn contrast(style: Style, theme: Theme) -> F64 {
+  behind = painted(style.background, theme)
   min(
-    difference(painted(style.color), behind),
-    difference(painted(style.color, style.bold), behind),
+    difference(painted(style.color, theme), behind),
+    difference(painted(style.color, theme, style.bold), behind),
   )
 }
 
 // Without colors, a character is in the terminal's own, which its user can read.
 pub fn Glyph.is_visible(self) -> Bool {
   if @char == ' ' { return false }
-  (@style.color, @style.background) == (:usual, :usual) or contrast(@style) > 0.08
+  if (@style.color, @style.background) == (:usual, :usual) { return true }
+  themes.all(theme => contrast(@style, theme) > 0.08)
 }
 
 // Returns the row with a space for each character that's lost against its background.

@@ -1,7 +1,7 @@
 import ./notebook { Cell }
 import ./players { Move }
 import ./screens { as_shown, frame_after, on_the_beach, palettes, visible_text }
-import ./app
+import ./app { App }
 
 // What the list should say of a mark. This reads only the diary, so it can't tell if a mark is
 // right.
@@ -39,7 +39,7 @@ test "the list says what the diary says of each mark, and no more" (
 }
 
 test "a duck that nobody has seen isn't listed in bright black, which Solarized paints as black" {
-  var app = app.App { ..on_the_beach(), palette: :ansi16 }
+  var app = App { ..on_the_beach(), palette: :ansi16 }
   rows = as_shown(frame_after(edit app, ""), app.palette)
   row = rows.first_where(each => visible_text(each).contains("12 no word")) else panic("no No. 12")
   expect row[67..77].all(glyph => glyph.style.color != :numbered(8))
