@@ -65,7 +65,7 @@ for which line. They cover calls that return, so they don't rule out a panic.
 - That the keys do what they say.
 - That the beach shows each line and its flotsam at the right height, and that they stand out from
   every sand, by day and night, wet, dry or awash. That's tried with no colors, 16, 256 and full
-  color. The tests use xterm's 16, and a terminal's own theme may differ.
+  color. The 16 are tried as xterm, VGA, Tango and Solarized paint them. Other themes may differ.
 - That the notebook's rows, red bars, sightings and marks are true, in each of those palettes, and so
   are the list by the beach, the forecast and the closing title.
 - The tide table's heights, and the water's level between high tides.

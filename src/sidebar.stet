@@ -15,6 +15,9 @@ const chart_rows = 13
 // In 16 colors, `shallows` itself is the same as the deep water.
 const spray = shallows.toward(foam, 35)
 
+// In 16 colors `faded` is bright black, which some themes paint the same as the black behind it.
+const pale = faded.toward(foam, 45)
+
 // Where a cove's letters go, and how a wind from there is drawn.
 data Bearing { column: Int, row: Int, arrow: Char }
 
@@ -46,7 +49,7 @@ pub fn draw(edit frame: Frame, game: Game, book: Notebook) {
 // This must give away nothing of a missing duck's place.
 fn known_of(duck: Duck, book: Notebook, sea: Sea) -> (Text, Rgb) {
   if duck.place is :bagged { return ("✓ bagged", duck_yellow) }
-  if duck.last_seen is none { return ("no word", faded) }
+  if duck.last_seen is none { return ("no word", pale) }
   mark = book.mark(duck.number, sea) else return ("sighted", paper)
   spot = mark.spot(sea) else return ("afloat?", shallows)
   if sea.lines.get(spot)?.tide != mark.tide { return ("swept!", scarlet.toward(foam, 40)) }
