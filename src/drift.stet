@@ -37,6 +37,14 @@ pub fn Place.after(self, tide: Tide) -> Place {
     }
   }
 
+  // Whatever is far out goes with the current too, and comes a mile closer. Only an onshore wind
+  // holds it off, and only at the last mile.
+  claim if self is :afloat(from, miles_out) and miles_out > 0 {
+    to = from.turned(tide.current)
+    result == :afloat(to, miles_out - 1)
+      or (miles_out == 1 and faces(to, tide.wind) and result == :afloat(to, 1))
+  }
+
   // Nothing is left floating just off a beach that faces the wind.
   claim if result is :afloat(cove, 0) { not faces(cove, tide.wind) }
 

@@ -96,6 +96,27 @@ test "reading is more than twice as quick as combing every line" {
   expect 2 * reading < plodding
 }
 
+test "a spill has one of each big thing, so that none can be mistaken for a duck's escort" (
+  seed: Int,
+) {
+  things = Game(seed).sea.flotsam
+  expect things.size == 6 and Kind.all.all(kind => things.any(thing => thing.kind == kind))
+}
+
+test "over a year, ducks are sighted again off every cove" {
+  var game = Game(each(0..5)), coves = Set<Cove>()
+  while game.sea.ducks.any(duck => duck.last_seen is none) { game.wait() }
+  first = game.next_tide()
+  while game.days_spent() < 365 {
+    game.wait()
+    for duck in game.sea.ducks {
+      if duck.last_seen is some(seen) and seen.tide >= first { coves.add(seen.cove) }
+    }
+  }
+
+  expect coves.size == 8
+}
+
 test "a duck stays with whatever it was seen beside" (seed: Int) {
   var game = Game(seed)
   for _ in 0..60 {

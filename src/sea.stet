@@ -82,6 +82,18 @@ pub fn Sea.high_tide(edit self, tide: Tide, lookout: Cove) {
   claim every at, duck in @ducks { duck.place == (old @ducks)[at].place.after(tide) }
   claim @flotsam.size == old @flotsam.size
   claim every at, thing in @flotsam { thing.place == (old @flotsam)[at].place.after(tide) }
+  claim every at, thing in @flotsam { thing.kind == (old @flotsam)[at].kind }
+
+  // A duck is reported just when it comes inshore or floats past the lookout.
+  claim every at, duck in @ducks {
+    earlier = (old @ducks)[at]
+    was_far_out = earlier.place is :afloat(_, miles_out) and miles_out > 0
+    if duck.place is :afloat(cove, 0) and (was_far_out or cove == lookout) {
+      duck.last_seen is some(seen) and seen.tide == old @diary.size and seen.cove == cove
+    } else {
+      duck.last_seen == earlier.last_seen
+    }
+  }
 
   @flotsam = @flotsam.map(thing => thing.after(tide))
   watch = Watch { tide: @diary.size, lookout, flotsam: @flotsam }

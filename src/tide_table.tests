@@ -19,3 +19,19 @@ test "between two tides, the water never passes the higher of them" (time: u32) 
 test "low water uncovers every line" (tide: u16) {
   expect not is_under_water(lowest, time_of(tide) + 6 * hour)
 }
+
+test "every line is dry until three hours before a high tide, and from three hours after" (
+  tide: u16,
+) {
+  for time in time_of(tide) + 3 * hour..=time_of(Int(tide) + 1) - 3 * hour {
+    expect not is_under_water(lowest, time)
+  }
+}
+
+test "the water rises all through the flood, and falls all through the ebb" (tide: u16) {
+  for time in time_of(tide)..time_of(Int(tide) + 1) {
+    if is_rising(time) == is_rising(time + 1) {
+      expect (water_level(time + 1) > water_level(time)) == is_rising(time)
+    }
+  }
+}
