@@ -37,5 +37,6 @@
   has been swept away, but never whether a mark is right.
 - Six big things, such as a buoy, drift as the ducks do and show in their lines. They can't be taken.
   At least two ducks set out beside one.
+- A find names all of its ducks, and pictures as many as fit, which is three in 80 columns.
 - The title at the end depends only on how many lines were combed in vain: 0, up to 3, up to 11, or
   more.

@@ -71,7 +71,7 @@ for which line. They cover calls that return, so they don't rule out a panic.
   every sand, by day and night, wet, dry or awash. That's tried with no colors, 16, 256 and full
   color. The 16 are tried as xterm, VGA, Tango and Solarized paint them. Other themes may differ.
 - That the notebook's rows, red bars, sightings and marks are true, in each of those palettes, and so
-  are the list by the beach, the forecast and the closing title.
+  are the chart, the list by the beach, the forecast, the news, each find and the closing title.
 - That a spill has one of each big thing, and that every cove is watched at times.
 - The tide table's heights, and the water's level between high tides.
 - That a player who sees only the screen, and follows the rules page, gets the full set without

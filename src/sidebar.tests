@@ -67,3 +67,19 @@ test "the chart lights up just the coves that faced the last tide's wind" (seed:
     expect lit.any(run => run.text == cove.letters) == (is_windward and cove != game.cove)
   }
 }
+
+test "the chart puts each cove on its own side of the island" {
+  var frame = Frame.new((columns, chart_rows))
+  draw_chart(edit frame, Game(1))
+  for row, line in frame.text().lines() {
+    for column, char in line.char_list() {
+      match char {
+        'N' => expect row < chart_rows / 3
+        'S' => expect row > 2 * chart_rows / 3
+        'W' => expect column < columns / 3
+        'E' => expect column > 2 * columns / 3
+        else => {}
+      }
+    }
+  }
+}

@@ -23,6 +23,15 @@ test "arrows and letters walk round the island" {
   expect press(edit app, "h\x1b[D").contains("Gannet Gap (NE)")
 }
 
+test "each arrow does what its letter does, on the beach and in the notebook" {
+  (arrow, letter) = each(("\x1b[A", "k"), ("\x1b[B", "j"), ("\x1b[C", "l"), ("\x1b[D", "h"))
+  var app = on_the_beach()
+  before = press(edit app, each("lllk", "n"))
+  var twin = copy app
+  after = press(edit app, arrow)
+  expect after == press(edit twin, letter) and after != before
+}
+
 test "every line is drawn beside its height, and no other row has debris" {
   var app = on_the_beach()
   screen = press(edit app, "l".repeat(each(0..8)), each((80, 24), (131, 47)))
@@ -251,6 +260,43 @@ test "a high tide is announced, with any sighting" {
   while app.game.sea.duck(12).last_seen is none { app.wait() }
   expect press(edit app, "").contains("sighted!")
   expect not press(edit app, "l").contains("High tide:")
+}
+
+test "the news names the duck that a tide brought into sight, or says how many" {
+  var app = on_the_beach(each(0..3))
+  for _ in 0..60 {
+    earlier = app.game.sea
+    screen = press(edit app, "w")
+    ducks = app.game.sea.ducks
+    match ducks.filter(duck => duck.last_seen != earlier.duck(duck.number).last_seen) {
+      [] => expect not screen.contains("sighted!")
+      [duck] => expect screen.contains(" No. {duck.number} sighted!")
+      several => expect screen.contains(" {several.size} ducks sighted!")
+    }
+  }
+}
+
+test "a find names and counts its ducks, and pictures the first three" {
+  var game = Game(each(0..3)), total = 0
+  while not game.is_won() {
+    move = players.reader(game)
+    :comb(height) = move else {
+      players.make(edit game, move)
+      continue
+    }
+
+    found = game.comb(height)
+    total += found.size
+    var app = App { game, page: :find(found) }
+    screen = press(edit app, "")
+    (picture, _) = screen.cut_text("Something yellow!")
+    expect found.first_items(3).all(number => picture.contains("█No. {number}█"))
+
+    named = row_with(screen, " Something")
+      .words()
+      .filter_map(word => word.trim_chars(ascii_set(",.")).to_int())
+    expect named == found.map(number => Int(number)) and screen.contains("makes {total} of 12.")
+  }
 }
 
 test "the title bar's forecast comes true, and the news gives that tide's wind" {
