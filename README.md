@@ -28,10 +28,10 @@ At each high tide, in this order:
 | ? | read the rules | read the rules |
 | q | quit | close it |
 
-For a first duck, start seed 1 and press `n`. No. 1 was seen off NE on Friday. Go down and right
-twice, as the current did, and you reach `≈≈≈`: it was stranded on SE at 3.6 m. But the next tide has
-a red bar, since it was just as high. Go down, and right twice, to SW. No tide has reached 3.6 m
-since. Press Space to pencil that in, `n`, → three times, and Space to comb.
+For a first duck, start seed 1 and press `n`. No. 1 was seen off NE on Friday. Press ↓ → ↓ →, to go
+as the current did, and you reach `≈≈≈`: it was stranded on SE at 3.6 m. But the next tide has a red
+bar, since it was just as high. Press ↓ → →, to SW. No tide has reached 3.6 m since. Press Space to
+pencil that in, `n`, → three times, and Space to comb.
 
 ## What's proved
 For any tides, wind and current:
