@@ -7,6 +7,10 @@
   inshore. The cargo starts miles out and circles a mile closer with each tide, or it would all
   land in the first day or two. It crosses the last mile only off a cove that's out of the wind.
 - The spec has no way to lose and doesn't ask for saving, so there's no deadline and no saved game.
+- Should the flood or the dusk cut a combing short? Here, one that has begun finds every duck in the
+  line, even if the water covers it minutes later.
+- Should a player who leaves early be told the seed? Here, only the full set shows it, so an
+  unfinished game can be played again only if it was started with `--seed`.
 
 ## Rules that must always hold
 1. Each numbered duck exists exactly once: afloat, ashore or in my bag. What's in my bag stays there.
