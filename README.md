@@ -42,8 +42,8 @@ For any tides, wind and current:
   cove faces the wind.
 - Whatever is far out goes with the current, and comes a mile closer with each tide. Only an onshore
   wind holds it off, at the last mile.
-- A duck is sighted just when it comes inshore or floats off that tide's watched cove, and never
-  where that tide left a line.
+- A duck is sighted just when it comes inshore or is afloat inshore at that tide's watched cove,
+  and never where that tide left a line.
 - Replaying the diary from a missing duck's last sighting gives where it is now, and it's still with
   any flotsam that it was then seen beside. A duck that nobody has sighted is still far out.
 - A tide leaves a line on each windward cove, which lasts just until a later tide is as high. There
@@ -70,8 +70,9 @@ for which line. They cover calls that return, so they don't rule out a panic.
 - That the beach shows each line and its flotsam at the right height, and that they stand out from
   every sand, by day and night, wet, dry or awash. That's tried with no colors, 16, 256 and full
   color. The 16 are tried as xterm, VGA, Tango and Solarized paint them. Other themes may differ.
-- That the notebook's rows, red bars, sightings and marks are true, in each of those palettes, and so
-  are the chart, the list by the beach, the forecast, the news, each find and the closing title.
+- That the notebook's rows, red bars, sightings and marks are true, in each of those palettes.
+- That the chart, the list by the beach, the forecast, the news, each find and the closing title are
+  true.
 - That a spill has one of each big thing, and that every cove is watched at times.
 - The tide table's heights, and the water's level between high tides.
 - That a player who sees only the screen, and follows the rules page, gets the full set without
