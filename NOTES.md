@@ -1,35 +1,40 @@
 # Notes
 
 ## Open questions
-- The spec doesn't say how a player learns "the right day". Here, islanders report ducks that they
-  see afloat, and the player traces each one forward from its report.
-- Does a tide strand *everything* that floats off a windward beach? Here, only what has come
-  inshore. The cargo starts miles out and circles a mile closer with each tide, or it would all
-  land in the first day or two. It crosses the last mile only off a cove that's out of the wind.
-- The spec has no way to lose and doesn't ask for saving, so there's no deadline and no saved game.
-- Should the flood or the dusk cut a combing short? Here, one that has begun finds every duck in the
-  line, even if the water covers it minutes later.
-- Should a player who leaves early be told the seed? Here, only the full set shows it, so an
-  unfinished game can be played again only if it was started with `--seed`.
+- Is a cell where a duck was sighted "unknown" on a blotted row, though no line can have been left
+  there? Here it is, until I visit, so the list treats a mark on it as if a line had been left.
+- Should `--dry` mention the wet diary? Here it has no second page of rules, and its last page
+  doesn't count lookups, since there can be none.
 
 ## Rules that must always hold
 1. Each numbered duck exists exactly once: afloat, ashore or in my bag. What's in my bag stays there.
 2. A stranded thing moves only when the water reaches its height again.
 3. A tide strands things along its own height, and only on beaches that face the wind.
-4. My notebook never lies: from a duck's last sighting, the recorded tides, wind and current lead
-   to where it is now. No duck lands without having been sighted.
+4. My notebook never lies: whatever it shows, other than my guesses and marks, is true. From a duck's
+   last sighting, the tides, wind and current, blotted or not, lead to where it is now. No duck lands
+   without having been sighted.
 5. Every stranded duck lies in a line that I can see and haven't combed.
 6. Combing a line gives me all the ducks in it, and no others.
 7. I can finish the set by reasoning, and much sooner than by combing blindly.
+8. No page gives away a blotted entry beyond what I've seen on the beaches, been told in sightings
+   and clues, or looked up.
+9. If I walk round the island on landing, I can work out every blot, and finish with no lookup and no
+   combing in vain.
+10. A seed has the same weather, ducks and sightings, wet or dry.
 
 ## Other rules
+- The cargo starts miles out and circles a mile closer with each tide. It crosses the last mile only
+  off a cove that's out of the wind, and only what has come inshore can be stranded.
+- There's no deadline and no saved game. Only the full set shows the seed.
 - The player lands at Ferry Sands at 08:00 on day 10, at neaps. Days count from the spill.
 - High tides are 12 hours 25 minutes apart, and from 3.0 to 4.3 m. The tide table is the same in
   every game, and the weather never changes a tide's height.
 - Combing has to start between 06:00 and 20:00, on a line that the flood hasn't covered. Once
-  started, it finds whatever was there. Walking is always possible.
+  started, it finds whatever was there, whatever the flood or the dusk does. Walking is always
+  possible.
 - A line that the flood has covered is shown awash, and moves at high water.
 - On a terminal of 16 colors, lines, flotsam and the player are black by day and white by night.
+  The notebook is black and blue on white.
 - Every duck is sighted as it comes inshore. At each tide one cove, chosen at random, is watched too,
   and ducks afloat there are sighted again. The notebook keeps only a duck's last sighting.
 - If the first red bar is below the notebook's page, the top right corner gives its date and time.
@@ -42,5 +47,28 @@
 - Six big things, such as a buoy, drift as the ducks do and show in their lines. They can't be taken.
   At least two ducks set out beside one.
 - A find names all of its ducks, and pictures as many as fit, which is three in 80 columns.
-- The title at the end depends only on how many lines were combed in vain: 0, up to 3, up to 11, or
-  more.
+- The title at the end depends only on the lines combed in vain plus the lookups: 0, up to 3, up to
+  11, or more. The last page gives the two counts separately.
+
+### The wet diary
+- The wind is blotted for the morning tides of Sat 6, Sun 7 and Mon 8. Being on a cove, by day or
+  night, fills in its cell for good, if no later tide has yet been as high. Nothing else is deduced,
+  so the wind stays blotted even when all eight cells are known.
+- A tide before the landing qualifies for a blotted current if its wind isn't blotted, some duck was
+  afloat or lifted at it after its last sighting as of the landing, and it has a clue. A clue is a
+  big thing that was afloat inshore just after the previous tide, and at the landing lies at a cove
+  and height that only one of the four currents would have brought it to.
+- The earliest and the latest qualifying tide are blotted, so two, one or none. Blots never move.
+- With the cursor on a blotted current, the notebook names one clue and the cove that it was off. It
+  adds where and when I first saw that thing on a beach, even if a tide had moved it since I landed.
+- I see a cove on landing, and as each walk, wait, combing or lookup ends. So a tide that falls during
+  a walk comes first, and what a tide strands beside me is seen when I've finished.
+- `g` steps a wind through N, NE and on to NW, calm and no guess, and a current through ←, ·, →, →→
+  and no guess. It takes no time and is never judged. A guessed wind fills only unknown cells.
+- An unknown cell shows as `░░░`, or with a guessed wind as `~~?` or `·?`. Under a mark those become
+  `░1?`, `~1?` and `·1?`, or `10░`, `10~` and `10·`. A sighting shows as it does on any row.
+- The list by the beach treats a mark on an unknown cell as if a line had been left there, whatever
+  the truth or my guess. So it says "swept!" once a later tide has been as high.
+- A lookup has to start on Ferry Sands between 06:00 and 20:00, on a blotted row. It takes two hours,
+  restores the whole row and replaces my guess. A tide in those hours is announced on the beach.
+- `g` and `a` say why they refuse, and a refusal costs nothing.
