@@ -1,4 +1,5 @@
 // Draws the tide table and the weather diary side by side, with a grid for tracing ducks.
+import colors { ColorSupport }
 import extra/tui { Frame }
 import ./calendar
 import ./cargo { Number }
@@ -18,18 +19,39 @@ const grid_column = 47
 const cell_width = 4
 const grid_end = grid_column + cell_width * Point.all.size
 
-const weed = rgb(0xc5d3a0)
+// `page` and `cursor_row` are backgrounds, as is `weed`, which lies behind a line's cell.
+data Inks { page: Rgb, cursor_row: Rgb, weed: Rgb, faint: Rgb, blue: Rgb, bar: Rgb }
 
-pub fn draw(edit frame: Frame, book: Notebook, sea: Sea) {
-  paint.fill(edit frame, paper)
-  draw_tabs(edit frame, book, sea)
-  draw_headings(edit frame)
-  end = min(book.top_row + frame.rows - heading_rows, notebook.row_count(sea))
-  for tide in book.top_row..end {
-    draw_row(edit frame, heading_rows + tide - book.top_row, tide, book, sea)
+// With only 16 colors the paper would round to bright yellow, and the paler inks to gray and cyan.
+fn inks_for(palette: ColorSupport) -> Inks {
+  if palette is :ansi16 {
+    (white, blue) = (rgb(0xbbbbbb), rgb(0x0000aa))
+    return Inks { page: white, cursor_row: rgb(0xffffff), weed: white, faint: ink, blue, bar: blue }
   }
 
-  if first_threat(book.cursor, sea) is some(tide) and tide >= end { point_below(edit frame, tide) }
+  Inks {
+    page: paper,
+    cursor_row: paper.toward(duck_yellow, 25),
+    weed: rgb(0xc5d3a0),
+    faint: faded,
+    blue: deep,
+    bar: shallows,
+  }
+}
+
+pub fn draw(edit frame: Frame, book: Notebook, sea: Sea, palette: ColorSupport) {
+  inks = inks_for(palette)
+  paint.fill(edit frame, inks.page)
+  draw_tabs(edit frame, book, sea, inks)
+  draw_headings(edit frame, inks)
+  end = min(book.top_row + frame.rows - heading_rows, notebook.row_count(sea))
+  for tide in book.top_row..end {
+    draw_row(edit frame, heading_rows + tide - book.top_row, tide, book, sea, inks)
+  }
+
+  if first_threat(book.cursor, sea) is some(tide) and tide >= end {
+    point_below(edit frame, tide, inks)
+  }
 }
 
 // Whether this tide comes after the cursor's, and would reach its line.
@@ -46,22 +68,22 @@ fn first_threat(cursor: Cell, sea: Sea) -> Size? {
 }
 
 // The player can't scroll down to look for a red bar, since the bars change as the cursor moves.
-fn point_below(edit frame: Frame, tide: Size) {
+fn point_below(edit frame: Frame, tide: Size, inks: Inks) {
   time = time_of(tide)
   text = "Red bar ↓ {calendar.date(time)} {calendar.clock(time)}"
-  frame.put(grid_end - text.char_count(), 0, text, scarlet.on(paper, bold: true))
+  frame.put(grid_end - text.char_count(), 0, text, scarlet.on(inks.page, bold: true))
 }
 
-fn draw_tabs(edit frame: Frame, book: Notebook, sea: Sea) {
-  frame.put(1, 0, "Ducks sighted ", ink.on(paper))
+fn draw_tabs(edit frame: Frame, book: Notebook, sea: Sea, inks: Inks) {
+  frame.put(1, 0, "Ducks sighted ", ink.on(inks.page))
   for number, _ in leads(sea) {
-    color = if book.following == number { duck_yellow } else { paper }
+    color = if book.following == number { duck_yellow } else { inks.page }
     frame.append(" {number} ", ink.on(color, bold: book.following == number))
   }
 }
 
-fn draw_headings(edit frame: Frame) {
-  style = foam.on(deep, bold: true)
+fn draw_headings(edit frame: Frame, inks: Inks) {
+  style = foam.on(inks.blue, bold: true)
   frame.put(0, 1, " High tide".pad_end(frame.columns), style)
   frame.put(height_column, 1, "Height", style)
   frame.put(wind_column - 1, 1, "Wind Current", style)
@@ -79,9 +101,9 @@ table arrows(current: Current) -> Str {
   2  => "→→"
 }
 
-fn draw_row(edit frame: Frame, row: Int, tide: Size, book: Notebook, sea: Sea) {
-  page = if tide == book.cursor.tide { paper.toward(duck_yellow, 25) } else { paper }
-  text = if tide < sea.diary.size { ink } else { faded }
+fn draw_row(edit frame: Frame, row: Int, tide: Size, book: Notebook, sea: Sea, inks: Inks) {
+  page = if tide == book.cursor.tide { inks.cursor_row } else { inks.page }
+  text = if tide < sea.diary.size { ink } else { inks.faint }
   time = time_of(tide)
   when = " {calendar.date(time).pad_end(6)} {calendar.clock(time)}"
   frame.put(0, row, when.pad_end(frame.columns), text.on(page))
@@ -90,18 +112,21 @@ fn draw_row(edit frame: Frame, row: Int, tide: Size, book: Notebook, sea: Sea) {
   // A tide that's still to come has no cell to bracket, and few colors can't show the row's tint.
   if tide == book.cursor.tide { frame.put(0, row, "›", scarlet.on(page, bold: true)) }
 
-  (glyph, color) = if is_threat(tide, book.cursor) { ("■", scarlet) } else { ("▪", shallows) }
+  (glyph, color) = if is_threat(tide, book.cursor) { ("■", scarlet) } else { ("▪", inks.bar) }
   frame.put(bar_column, row, glyph.repeat(height_of(tide) - lowest + 1), color.on(page))
 
   weather = sea.diary.get(tide) else {
-    if tide == sea.diary.size { frame.put(wind_column, row, "the next tide", faded.on(page)) }
+    if tide == sea.diary.size {
+      frame.put(wind_column, row, "the next tide", inks.faint.on(page))
+    }
+
     return
   }
 
   frame.put(wind_column, row, weather.wind?.letters else "calm", text.on(page))
-  frame.put(current_column, row, arrows(weather.current), deep.on(page, bold: true))
+  frame.put(current_column, row, arrows(weather.current), inks.blue.on(page, bold: true))
   for cove in Point.all {
-    draw_cell(edit frame, row, Cell { tide, cove }, page, book, sea)
+    draw_cell(edit frame, row, Cell { tide, cove }, book, sea, Inks { ..inks, page })
   }
 }
 
@@ -119,7 +144,7 @@ fn label(numbers: [Number], cell: Cell, book: Notebook, sea: Sea) -> Text? {
   if shown < 10 { "≈{shown}{sign}" } else { "{shown}≈" }
 }
 
-fn draw_cell(edit frame: Frame, row: Int, cell: Cell, page: Rgb, book: Notebook, sea: Sea) {
+fn draw_cell(edit frame: Frame, row: Int, cell: Cell, book: Notebook, sea: Sea, inks: Inks) {
   var here = List<Number>()
   for number, seen in leads(sea) {
     if cell_of(seen) == cell or book.mark(number, sea) == cell { here.push(number) }
@@ -127,12 +152,12 @@ fn draw_cell(edit frame: Frame, row: Int, cell: Cell, page: Rgb, book: Notebook,
 
   is_windward = cell.spot(sea) is not none
   is_followed = here.any(number => number == book.following)
-  under = if is_followed { duck_yellow } else if is_windward { weed } else { page }
+  under = if is_followed { duck_yellow } else if is_windward { inks.weed } else { inks.page }
   column = cell_column(cell.cove)
   if label(here, cell, book, sea) is some(text) {
     frame.put(column + 1, row, text, ink.on(under, bold: true))
   } else {
-    frame.put(column + 1, row, if is_windward { "≈≈≈" } else { " · " }, faded.on(under))
+    frame.put(column + 1, row, if is_windward { "≈≈≈" } else { " · " }, inks.faint.on(under))
   }
 
   if cell == book.cursor {

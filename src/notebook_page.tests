@@ -161,3 +161,18 @@ test "the words above and below the grid are true" (visit: Visit) {
     some(_) => "No wind blew onto {cove}"
   }) or book.refusal is not none
 }
+
+test "in 16 colors the page is white, with no gray or cyan, and yellow only for the followed duck" (
+  visit: Visit,
+) {
+  var app = Visit { ..visit, palette: 1 }.page().app
+  screen = as_shown(frame_after(edit app, ""), :ansi16)
+  glyphs = screen[1..screen.size - 3].flat_map(row => row)
+  expect glyphs.count(glyph => glyph.style.background == :white) > glyphs.size * 3 / 4
+
+  // That's its tab, its sighting and its mark.
+  expect glyphs.count(glyph => glyph.style.background is :yellow | :numbered(11)) <= 4 + 3 + 3
+  for glyph in glyphs.filter(each => each.char != ' ') {
+    expect glyph.is_visible() and glyph.style.color is :black | :blue | :red | :numbered(15)
+  }
+}
