@@ -1,5 +1,6 @@
 // The beachcomber: where they are, what time it is, and what they can do about it.
 import random
+import ./blots { Blot }
 import ./calendar { Time, day, hour }
 import ./cargo { Number, full_set }
 import ./drift { Height, Place, drifted }
@@ -31,7 +32,10 @@ pub type Refusal = no_line | already_combed | too_dark | under_water
 
 pub type Game {
   pub readonly seed: Int,
+  pub readonly is_dry: Bool,
   pub readonly sea: Sea,
+  // The diary's rows that can't be read in full, by tide.
+  pub readonly blots: Map<Size, Blot> = Map(),
   pub readonly now: Time = 0,
   pub readonly cove: Cove = :east,
   pub readonly combed_in_vain: Size = 0,
@@ -46,14 +50,16 @@ pub type Game {
   claim every method except [comb] { has_only_drifted(@sea, old @sea) }
   claim every method except [comb] { @combed_in_vain == old @combed_in_vain }
 
-pub fn Game.new(seed: Int) -> Game {
+pub fn Game.new(seed: Int, is_dry: Bool = false) -> Game {
   var sea = spill(seed)
   var weather = Weather(random.stream(seed, 1)), lookouts = random.stream(seed, 2)
 
   // The clock starts at the high tide of the spill.
   sea.high_tide(weather.next_tide(0), any_cove(edit lookouts))
-  var game = Game { seed, sea, weather, lookouts }
+  var game = Game { seed, is_dry, sea, weather, lookouts }
   game.pass_time_until(arrival)
+  if not is_dry { game.blots = blots.at_landing() }
+  game.see_cove()
   game
 }
 
@@ -84,6 +90,11 @@ fn Game.pass_time_until(edit self, time: Time) {
   }
 
   @now = time
+  @see_cove()
+}
+
+fn Game.see_cove(edit self) {
+  for tide, edit blot in @blots { blot = blot.after_visit(tide, @sea, @cove) }
 }
 
 pub fn Game.walk(edit self, direction: Direction) {

@@ -59,7 +59,7 @@ spec fn can_be_found(place: Place, lines: Map<Spot, Line>) -> Bool {
   lines.get(Spot { cove, height }) is some(line) and not line.is_combed
 }
 
-spec fn is_unreached(number: Int, diary: [Tide]) -> Bool {
+pub spec fn is_unreached(number: Int, diary: [Tide]) -> Bool {
   0 <= number
     and every later in number + 1..diary.size { diary[later].height < diary[number].height }
 }
