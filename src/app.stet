@@ -20,8 +20,8 @@ pub data App {
   palette: ColorSupport = :true_color,
 }
 
-pub fn App.new(seed: Int) -> App {
-  var app = App { game: Game(seed) }
+pub fn App.new(seed: Int, is_dry: Bool = false) -> App {
+  var app = App { game: Game(seed, is_dry) }
   app.step_to_nearest(_ => true)
   app
 }

@@ -1,4 +1,4 @@
-// beach [--seed N]
+// beach [--seed N] [--dry]
 //
 // Plays Lines on the Beach on the terminal.
 import cli
@@ -12,6 +12,7 @@ import ./view
 // Lines on the Beach: comb an island's tide lines for a lost cargo of bath ducks.
 data Options {
   seed: Int?,  // play the same spill, in the same weather, again
+  dry: Bool,   // play with no blots in the diary
 }
 
 Options is cli.Cli { seed as "--seed N" }
@@ -40,7 +41,7 @@ fn run_on_screen(edit app: App) -> ui.Ending {
 
 fn main() -> u8 {
   options = cli.read<Options>("beach") catch e { return cli.report(e) }
-  var app = App(options.seed else Random.below(fresh_seeds))
+  var app = App(options.seed else Random.below(fresh_seeds), options.dry)
   ending = run_on_screen(edit app) catch e {
     return io.report(1, "beach: can't use the terminal: {e}")
   }

@@ -29,6 +29,15 @@ test "--seed chooses the spill" {
   expect main() == 0 and Stdout.out.contains("You bag No. 1.")
 }
 
+test "the diary is wet, unless --dry is given" {
+  run_as_written()
+  is_dry = each(false, true)
+  Env.arguments = if is_dry { ["--dry", "--seed", "1"] } else { ["--seed", "1"] }
+  Stdin.after(1s, "n")
+  Stdin.after(2s, "nqy")
+  expect main() == 0 and Stdout.out.contains("▒") == not is_dry
+}
+
 test "the line that holds No. 1 can be seen on a terminal of 16 colors" {
   run_as_written()
   Env.arguments = ["--seed", "1"]

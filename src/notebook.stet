@@ -1,8 +1,9 @@
 // The player's place in the notebook, and their pencil marks. Nothing here says if a mark is right.
+import ./blots
 import ./cargo { Number, Sighting }
-import ./game { Direction }
-import ./island { Cove, faces }
-import ./sea { Sea, Spot }
+import ./game { Direction, Game }
+import ./island { Cove }
+import ./sea { Sea }
 
 // The printed tide table runs this many tides ahead, which reaches the next springs.
 const tides_ahead = 29
@@ -24,10 +25,10 @@ pub data Notebook {
 
 pub fn row_count(sea: Sea) -> Size { sea.diary.size + tides_ahead }
 
-// Returns where the tide in this cell left a line, if it did.
-pub fn Cell.spot(self, sea: Sea) -> Spot? {
-  tide = try sea.diary.get(@tide)
-  if faces(@cove, tide.wind) { Spot { cove: @cove, height: tide.height } } else { none }
+// Whether the tide in this cell left a line, or none if the player can't tell. Pages ask this, and
+// not the diary's wind, so that they give no blot away.
+pub fn Cell.has_line(self, game: Game) -> Bool? {
+  blots.has_line(try game.sea.diary.get(@tide), game.blots.get(@tide), @cove)
 }
 
 pub fn cell_of(seen: Sighting) -> Cell { Cell { tide: seen.tide, cove: seen.cove } }

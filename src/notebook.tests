@@ -1,6 +1,6 @@
 import ./cargo { full_set }
 import ./drift { Tide }
-import ./sea { Start }
+import ./sea { Spot, Start }
 
 const calm = Tide { height: 35, wind: none, current: 0 }
 
@@ -28,7 +28,7 @@ test "following goes round the sighted ducks, and returns to a duck's mark" {
   book.follow_previous(sea)
   expect book.following == 8 and book.cursor.tide == 0
   book.follow_next(sea)
-  expect book.following == 3 and book.cursor.spot(sea) == Spot { cove: :north, height: 35 }
+  expect book.following == 3 and book.cursor == Cell { tide: 1, cove: :north }
   book.toggle_mark(sea)
   expect book.mark(3, sea) is none
 }

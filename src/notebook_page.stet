@@ -4,6 +4,7 @@ import extra/tui { Frame }
 import ./calendar
 import ./cargo { Number }
 import ./drift { Current, lowest }
+import ./game { Game }
 import ./island { Point }
 import ./notebook { Cell, Notebook, cell_of, leads }
 import ./paint { Rgb, deep, duck_yellow, faded, foam, ink, paper, rgb, scarlet, shallows }
@@ -39,14 +40,15 @@ fn inks_for(palette: ColorSupport) -> Inks {
   }
 }
 
-pub fn draw(edit frame: Frame, book: Notebook, sea: Sea, palette: ColorSupport) {
+pub fn draw(edit frame: Frame, book: Notebook, game: Game, palette: ColorSupport) {
+  sea = game.sea
   inks = inks_for(palette)
   paint.fill(edit frame, inks.page)
   draw_tabs(edit frame, book, sea, inks)
   draw_headings(edit frame, inks)
   end = min(book.top_row + frame.rows - heading_rows, notebook.row_count(sea))
   for tide in book.top_row..end {
-    draw_row(edit frame, heading_rows + tide - book.top_row, tide, book, sea, inks)
+    draw_row(edit frame, heading_rows + tide - book.top_row, tide, book, game, inks)
   }
 
   if first_threat(book.cursor, sea) is some(tide) and tide >= end {
@@ -101,7 +103,8 @@ table arrows(current: Current) -> Str {
   2  => "→→"
 }
 
-fn draw_row(edit frame: Frame, row: Int, tide: Size, book: Notebook, sea: Sea, inks: Inks) {
+fn draw_row(edit frame: Frame, row: Int, tide: Size, book: Notebook, game: Game, inks: Inks) {
+  sea = game.sea
   page = if tide == book.cursor.tide { inks.cursor_row } else { inks.page }
   text = if tide < sea.diary.size { ink } else { inks.faint }
   time = time_of(tide)
@@ -123,41 +126,56 @@ fn draw_row(edit frame: Frame, row: Int, tide: Size, book: Notebook, sea: Sea, i
     return
   }
 
-  frame.put(wind_column, row, weather.wind?.letters else "calm", text.on(page))
+  blot = game.blots.get(tide)
+  wind = if blot is some(:wind(_)) { "▒▒▒▒" } else { weather.wind?.letters else "calm" }
+  frame.put(wind_column, row, wind, text.on(page))
   frame.put(current_column, row, arrows(weather.current), inks.blue.on(page, bold: true))
   for cove in Point.all {
-    draw_cell(edit frame, row, Cell { tide, cove }, book, sea, Inks { ..inks, page })
+    draw_cell(edit frame, row, Cell { tide, cove }, book, game, Inks { ..inks, page })
   }
+}
+
+// How a cell looks when it's empty, and what's left of that beside a duck's number.
+table Look | empty: Str | remnant: Str {
+  line     | "≈≈≈"      | "≈"
+  bare     | " · "      | ""
+  unknown  | "░░░"      | "░"
+}
+
+fn look_of(cell: Cell, game: Game) -> Look {
+  has_line = cell.has_line(game) else return :unknown
+  if has_line { :line } else { :bare }
 }
 
 // Names the followed duck if it's one of these, or else the first. A ? marks a guess, and a + says
 // that there are more. The followed duck's ? comes first, so that the pencil is seen to work.
-fn label(numbers: [Number], cell: Cell, book: Notebook, sea: Sea) -> Text? {
+fn label(numbers: [Number], cell: Cell, look: Look, book: Notebook, sea: Sea) -> Text? {
   shown = try (numbers.first_where(number => number == book.following) else numbers.first())
   is_guess = book.mark(shown, sea) == cell
   shows_guess = is_guess and (numbers.size == 1 or shown == book.following)
   sign = if shows_guess { "?" } else if numbers.size > 1 { "+" } else { " " }
-  if cell.spot(sea) is none { return "{shown}{sign}".pad_start(3) }
+  if look is :bare or not is_guess { return "{shown}{sign}".pad_start(3) }
 
-  // Other ducks are traced through this cell, so its line has to show, even in place of the sign.
-  // No duck is sighted where a line was left, so a number there can only be a guess.
-  if shown < 10 { "≈{shown}{sign}" } else { "{shown}≈" }
+  // Other ducks are traced through this cell, so it has to show under a mark, even in place of
+  // the sign. A sighting needs none of it, since no duck is sighted where a line was left.
+  if shown < 10 { "{look.remnant}{shown}{sign}" } else { "{shown}{look.remnant}" }
 }
 
-fn draw_cell(edit frame: Frame, row: Int, cell: Cell, book: Notebook, sea: Sea, inks: Inks) {
+fn draw_cell(edit frame: Frame, row: Int, cell: Cell, book: Notebook, game: Game, inks: Inks) {
+  sea = game.sea
   var here = List<Number>()
   for number, seen in leads(sea) {
     if cell_of(seen) == cell or book.mark(number, sea) == cell { here.push(number) }
   }
 
-  is_windward = cell.spot(sea) is not none
+  look = look_of(cell, game)
   is_followed = here.any(number => number == book.following)
-  under = if is_followed { duck_yellow } else if is_windward { inks.weed } else { inks.page }
+  under = if is_followed { duck_yellow } else if look is :line { inks.weed } else { inks.page }
   column = cell_column(cell.cove)
-  if label(here, cell, book, sea) is some(text) {
+  if label(here, cell, look, book, sea) is some(text) {
     frame.put(column + 1, row, text, ink.on(under, bold: true))
   } else {
-    frame.put(column + 1, row, if is_windward { "≈≈≈" } else { " · " }, inks.faint.on(under))
+    frame.put(column + 1, row, look.empty, inks.faint.on(under))
   }
 
   if cell == book.cursor {

@@ -18,13 +18,19 @@ table Stroke | keys: Str {
   sighting   | "s"
 }
 
-data Visit { seed: Int, moves: List<Move>, strokes: List<Stroke>, palette: u8, extra_rows: u8 }
-  where strokes.size <= 20
+data Visit {
+  seed: Int,
+  is_dry: Bool,
+  moves: List<Move>,
+  strokes: List<Stroke>,
+  palette: u8,
+  extra_rows: u8,
+} where strokes.size <= 20
 
 data Page { app: App, rows: List<Row>, lines: List<Text> }
 
 fn Visit.page(self) -> Page {
-  var app = App { ..on_the_beach(@seed), palette: palettes[@palette % palettes.size] }
+  var app = App { ..on_the_beach(@seed, @is_dry), palette: palettes[@palette % palettes.size] }
   for move in @moves {
     players.make(edit app.game, move)
     players.make(edit app.game, players.reader(app.game))  // This one finds ducks.
@@ -33,6 +39,10 @@ fn Visit.page(self) -> Page {
   keys = "n" + @strokes.map(stroke => stroke.keys).join("")
   screen = as_shown(frame_after(edit app, keys, (80, 24 + @extra_rows / 4)), app.palette)
   Page { app, rows: read_rows(screen), lines: screen.map(row => visible_text(row)) }
+}
+
+fn is_unknown(cell: Cell, game: Game) -> Bool {
+  game.blots.get(cell.tide) is some(:wind(seen)) and not seen.has(cell.cove)
 }
 
 test "each row shows its own tide, and the cursor is always in sight" (visit: Visit) {
@@ -47,7 +57,9 @@ test "each row shows its own tide, and the cursor is always in sight" (visit: Vi
     expect row.has_cursor == (number == cursor.tide)
     expect row.is_past == (745 * number <= app.game.now)
     if app.game.sea.diary.get(number) is some(tide) {
-      expect row.wind == (tide.wind?.letters else "calm") and row.current == tide.current
+      is_blotted = not visit.is_dry and number is 10 | 12 | 14
+      expect row.wind == if is_blotted { "▒▒▒▒" } else { tide.wind?.letters else "calm" }
+      expect row.current == tide.current
       expect row.bracketed == if row.has_cursor { cursor.cove } else { none }
     }
   }
@@ -98,8 +110,16 @@ test "a cell names a missing duck just where it was last seen or is pencilled in
     for cove in Point.all {
       (cell, shown) = (Cell { tide: book.top_row + at, cove }, row.cells[Int(cove)])
       here = missing.filter(duck => was_seen_in(duck, cell) or is_pencilled_in(duck, cell, book))
+      (empty, under_mark) = if is_unknown(cell, app.game) {
+        ("░░░", "░")
+      } else if faces(cove, tide.wind) {
+        ("≈≈≈", "≈")
+      } else {
+        ("·", "")
+      }
+
       if here.is_empty() {
-        expect shown == if faces(cove, tide.wind) { "≈≈≈" } else { "·" }
+        expect shown == empty
         continue
       }
 
@@ -107,31 +127,37 @@ test "a cell names a missing duck just where it was last seen or is pencilled in
       is_guess =
         is_pencilled_in(named, cell, book) and (here.size == 1 or named.number == book.following)
       sign = if is_guess { "?" } else if here.size > 1 { "+" } else { "" }
-      expect shown == match (faces(cove, tide.wind), named.number) {
-        (false, _) => "{named.number}{sign}"
-        (true, 1..=9) => "≈{named.number}{sign}"
-        (true, _) => "{named.number}≈"
-      }
+      expect shown
+        == match (under_mark != "" and is_pencilled_in(named, cell, book), named.number) {
+          (false, _) => "{named.number}{sign}"
+          (true, 1..=9) => "{under_mark}{named.number}{sign}"
+          (true, _) => "{named.number}{under_mark}"
+        }
     }
   }
 }
 
-test "a cell shows ≈ just where its tide left a line, whatever is pencilled in" (
+test "a cell shows ≈ just where its tide is known to have left a line, whatever is pencilled in" (
   seed: Int,
   marks: [(u8, Point); full_set],
   palette: u8,
 ) {
-  var app = App { ..on_the_beach(seed), palette: palettes[palette % palettes.size] }
+  var app = App {
+    ..on_the_beach(seed, is_dry: each(false, true)),
+    palette: palettes[palette % palettes.size],
+  }
+
   diary = app.game.sea.diary
   for at, (tides_ago, cove) in marks {
-    app.notebook.marks[at + 1] = Cell { tide: diary.size - 1 - Int(tides_ago) % 3, cove }
+    app.notebook.marks[at + 1] = Cell { tide: diary.size - 1 - Int(tides_ago) % 7, cove }
   }
 
   frame = frame_after(edit app, "n", (80, 60))
   rows = read_rows(as_shown(frame, app.palette))
   for number, tide in diary {
     for cove in Point.all {
-      expect rows[number].cells[Int(cove)].contains("≈") == faces(cove, tide.wind)
+      is_known = not is_unknown(Cell { tide: number, cove }, app.game)
+      expect rows[number].cells[Int(cove)].contains("≈") == (is_known and faces(cove, tide.wind))
     }
   }
 }
@@ -156,6 +182,13 @@ test "the words above and below the grid are true" (visit: Visit) {
   cove = cove_name(book.cursor.cove)
   expect entry.contains(match sea.diary.get(book.cursor.tide) {
     none => "still to come"
+    some(tide) if is_unknown(book.cursor, app.game) => if sea.diary[book.cursor.tide + 1..].any(
+      later => later.height >= tide.height
+    ) {
+      "blotted, and a later tide has taken any line"
+    } else {
+      "blotted. Visit {cove} to see if it has a line at {tide_table.metres(tide.height)}"
+    }
     some(tide) if faces(book.cursor.cove, tide.wind) =>
       "onto {cove}, and this tide left a line at {tide_table.metres(tide.height)}"
     some(_) => "No wind blew onto {cove}"

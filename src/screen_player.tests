@@ -116,7 +116,7 @@ test "a player who sees only the screen gets the full set, and never combs in va
 
   // One who dawdles at first has to trace ducks that lay still from one spring tide to the next.
   (rows, waits) = each((44, 0), (24, 0), (24, 70))
-  app = App { ..App(seed), palette: palettes[seed % palettes.size] }
+  app = App { ..App(seed, is_dry: true), palette: palettes[seed % palettes.size] }
   var terminal = Terminal { app, rows }
   terminal.press(" " + "w".repeat(waits))
   pencil_in_ducks(edit terminal)

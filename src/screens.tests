@@ -5,7 +5,9 @@ import extra/tui { Color, Frame, Style }
 import ./app { App }
 import ./view
 
-pub fn on_the_beach(seed: Int = 1) -> App { App { ..App(seed), page: :beach } }
+pub fn on_the_beach(seed: Int = 1, is_dry: Bool = false) -> App {
+  App { ..App(seed, is_dry), page: :beach }
+}
 
 // A Session runs the view with no terminal.
 pub fn frame_after(edit app: App, keys: Str, size: (Int, Int) = (80, 24)) -> Frame {

@@ -1,12 +1,12 @@
 // Draws a chart of the island, and under it what the player knows of each duck.
 import math { tau }
 import extra/tui { Frame }
+import ./blots
 import ./cargo { Duck, full_set }
 import ./game { Game }
 import ./island { Point, faces }
 import ./notebook { Notebook }
 import ./paint { Rgb, deep, duck_yellow, faded, foam, grass, ink, paper, scarlet, shallows }
-import ./sea { Sea }
 import ./tide_table
 
 pub const columns = 27
@@ -40,20 +40,21 @@ pub fn draw(edit frame: Frame, game: Game, book: Notebook) {
 
   rows = full_set / 2
   for at, duck in game.sea.ducks {
-    (note, color) = known_of(duck, book, game.sea)
+    (note, color) = known_of(duck, book, game)
     number = "{duck.number}".pad_start(2)
     frame.put(1 + 13 * (at / rows), chart_rows + 1 + at % rows, "{number} {note}", color.on(ink))
   }
 }
 
-// This must give away nothing of a missing duck's place.
-fn known_of(duck: Duck, book: Notebook, sea: Sea) -> (Text, Rgb) {
+// This must give away nothing of a missing duck's place, or of a blot. So a mark on an unknown cell
+// is taken to be on a line.
+fn known_of(duck: Duck, book: Notebook, game: Game) -> (Text, Rgb) {
   if duck.place is :bagged { return ("✓ bagged", duck_yellow) }
   if duck.last_seen is none { return ("no word", pale) }
-  mark = book.mark(duck.number, sea) else return ("sighted", paper)
-  spot = mark.spot(sea) else return ("afloat?", shallows)
-  if sea.lines.get(spot)?.tide != mark.tide { return ("swept!", scarlet.toward(foam, 40)) }
-  ("{spot.cove.letters} {tide_table.metres(spot.height)}?", shallows)
+  mark = book.mark(duck.number, game.sea) else return ("sighted", paper)
+  if mark.has_line(game) == false { return ("afloat?", shallows) }
+  if blots.is_swept(mark.tide, game.sea.diary) { return ("swept!", scarlet.toward(foam, 40)) }
+  ("{mark.cove.letters} {tide_table.metres(game.sea.diary[mark.tide].height)}?", shallows)
 }
 
 // Returns the color of a pixel, which is half a cell tall. The coast dips in at each cove.

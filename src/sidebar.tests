@@ -4,10 +4,12 @@ import ./screens { as_shown, frame_after, on_the_beach, palettes, visible_text }
 import ./app { App }
 
 // What the list should say of a mark. This reads only the diary, so it can't tell if a mark is
-// right.
-fn note_for(mark: Cell, sea: Sea) -> Text {
+// right. A cell that's still unknown counts as a line.
+fn note_for(mark: Cell, game: Game) -> Text {
+  sea = game.sea
   tide = sea.diary[mark.tide]
-  if not faces(mark.cove, tide.wind) { return "afloat?" }
+  is_unknown = game.blots.get(mark.tide) is some(:wind(seen)) and not seen.has(mark.cove)
+  if not is_unknown and not faces(mark.cove, tide.wind) { return "afloat?" }
   if sea.diary[mark.tide + 1..].any(later => later.height >= tide.height) { return "swept!" }
   "{mark.cove.letters} {tide_table.metres(tide.height)}?"
 }
@@ -17,7 +19,7 @@ test "the list says what the diary says of each mark, and no more" (
   moves: List<Move>,
   marks: [(u8, Point); full_set],
 ) {
-  var app = on_the_beach(seed)
+  var app = on_the_beach(seed, is_dry: each(false, true))
   for move in moves { players.make(edit app.game, move) }
   sea = app.game.sea
   for at, (tides_ago, cove) in marks {
@@ -31,7 +33,7 @@ test "the list says what the diary says of each mark, and no more" (
       none => "no word"
       some(_) if duck.place is :bagged => "✓ bagged"
       some(seen) if seen.tide > mark.tide => "sighted"
-      some(_) => note_for(mark, sea)
+      some(_) => note_for(mark, app.game)
     }
 
     expect screen.contains(" {duck.number} {note}")

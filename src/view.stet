@@ -116,8 +116,8 @@ fn show_notebook(edit app: App, rows: Size) {
   // This is outside any handler, since a resize can hide the cursor too.
   book.scroll_to_cursor(rows - notebook_page.heading_rows, sea)
   title_bar(app.game)
-  ui.canvas((edit frame) => notebook_page.draw(edit frame, book, sea, app.palette))
-  footer(words.report(book.following, sea), words.remark(book, sea), [
+  ui.canvas((edit frame) => notebook_page.draw(edit frame, book, app.game, app.palette))
+  footer(words.report(book.following, sea), words.remark(book, app.game), [
     ("←↓↑→", "trace"),
     ("tab", "next duck"),
     ("space", "pencil in"),

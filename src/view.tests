@@ -150,8 +150,8 @@ test "a terminal that's too small says so, and no time passes" {
   expect app.game.now == on_the_beach().game.now
 }
 
-test "the notebook shows each tide's height, wind, current and windward coves" (seed: Int) {
-  var app = on_the_beach(seed)
+test "a dry notebook shows each tide's height, wind, current and windward coves" (seed: Int) {
+  var app = on_the_beach(seed, is_dry: true)
   screen = press(edit app, "n" + "k".repeat(20), (80, 30))
   for number, tide in app.game.sea.diary {
     row = screen.lines()[3 + number]
@@ -177,12 +177,13 @@ test "the notebook names a red bar that's below the page" {
 }
 
 test "Tab and Shift-Tab put the cursor on each sighting, and reading takes no time" {
-  var app = on_the_beach()
+  (is_dry, mark) = each((true, "[ 1?]"), (false, "[░1?]"))
+  var app = on_the_beach(1, is_dry)
   first = press(edit app, "n")
   expect first.contains("saw No. 1 off") and first.contains("[ 1 ]")
   expect press(edit app, "\t").contains("[ 2 ]")
   expect press(edit app, "\x1b[Z") == first
-  expect press(edit app, "j ").contains("[ 1?]") and press(edit app, "s").contains("[ 1 ]")
+  expect press(edit app, "j ").contains(mark) and press(edit app, "s").contains("[ 1 ]")
   screen = press(edit app, each("n", "\x1b"))
   expect screen.contains("Wed 10, 08:00") and screen.contains("A line of")
 }

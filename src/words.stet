@@ -1,4 +1,5 @@
 // What the game tells the player.
+import ./blots
 import ./calendar
 import ./cargo { Number }
 import ./drift { Height }
@@ -73,18 +74,21 @@ table pencil_refusal(reason: PencilRefusal) -> Str {
   :still_to_come   => "This tide is still to come, so nothing can be pencilled in here."
 }
 
-pub fn remark(book: Notebook, sea: Sea) -> Text {
-  if book.refusal is some(reason) { pencil_refusal(reason) } else { entry(book.cursor, sea) }
+pub fn remark(book: Notebook, game: Game) -> Text {
+  if book.refusal is some(reason) { pencil_refusal(reason) } else { entry(book.cursor, game) }
 }
 
-fn entry(cell: Cell, sea: Sea) -> Text {
-  cove = cove_name(cell.cove)
-  if cell.tide >= sea.diary.size {
-    return "This tide is still to come, and nobody knows its weather."
+fn entry(cell: Cell, game: Game) -> Text {
+  tide = game.sea.diary.get(cell.tide)
+    else return "This tide is still to come, and nobody knows its weather."
+  (cove, height) = (cove_name(cell.cove), metres(tide.height))
+  match cell.has_line(game) {
+    some(true) => "The wind blew onto {cove}, and this tide left a line at {height}."
+    some(false) => "No wind blew onto {cove}, so anything off it stayed afloat."
+    none if blots.is_swept(cell.tide, game.sea.diary) =>
+      "The wind is blotted, and a later tide has taken any line that this one left."
+    none => "The wind is blotted. Visit {cove} to see if it has a line at {height}."
   }
-
-  spot = cell.spot(sea) else return "No wind blew onto {cove}, so anything off it stayed afloat."
-  "The wind blew onto {cove}, and this tide left a line at {metres(spot.height)}."
 }
 
 table rank(combed_in_vain: Size) -> Str {

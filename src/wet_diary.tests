@@ -1,0 +1,82 @@
+// Plays the wet diary by its keys, and reads it from an 80 by 24 screen with no colors.
+import ./app { App }
+import ./island { Cove, Point }
+import ./notebook_reader { Row, read_rows }
+import ./screens { as_shown, frame_after, on_the_beach }
+
+const sat = "Sat 6 04:10"
+const sun = "Sun 7 05:00"
+const mon = "Mon 8 05:50"
+
+fn App.press(edit self, keys: Str) -> Text { frame_after(edit self, keys).text() }
+
+fn App.rows(edit self) -> List<Row> { read_rows(as_shown(frame_after(edit self, ""), :no_color)) }
+
+// Opens the notebook if need be, and moves the cursor to this row and cove.
+fn App.go_to(edit self, when: Str, cove: Cove = :north) -> Row {
+  if @page is not :notebook { _ = @press("n") }
+  _ = @press("k".repeat(@notebook.cursor.tide))
+  at = @rows().find_where(row => row.when == when) else panic("no row for {when}")
+  _ = @press("j".repeat(at) + "l".repeat((Int(cove) - Int(@notebook.cursor.cove) + 8) % 8))
+  @cursor_row()
+}
+
+fn App.cursor_row(edit self) -> Row {
+  @rows().first_where(row => row.has_cursor) else panic("there's no cursor")
+}
+
+fn Row.summary(self) -> Text { "{@wind} | {@cells.join(" ")}" }
+
+// Returns the wind and the cells of the three rows, and closes the notebook.
+fn App.three_rows(edit self) -> List<Text> {
+  rows = [sat, sun, mon].map(when => @go_to(when).summary())
+  _ = @press("n")
+  rows
+}
+
+test "the three rows start with just the landing's cove, and each cove that's visited fills in" {
+  var app = on_the_beach()
+  expect app.three_rows() == [
+    "▒▒▒▒ | 7 ░░░ · ░░░ ░░░ ░░░ 10 ░░░",
+    "▒▒▒▒ | 3 ░░░ · ░░░ ░░░ ░░░ ░░░ ░░░",
+    "▒▒▒▒ | 9 ░░░ ≈≈≈ ░░░ ░░░ ░░░ ░░░ ░░░",
+  ]
+
+  expect app.press("lll").contains("Wed 10, 11:00")
+  expect app.three_rows() == [
+    "▒▒▒▒ | 7 ░░░ · ≈≈≈ ≈≈≈ ≈≈≈ 10 ░░░",
+    "▒▒▒▒ | 3 ░░░ · ≈≈≈ ≈≈≈ ≈≈≈ ░░░ ░░░",
+    "▒▒▒▒ | 9 ░░░ ≈≈≈ ≈≈≈ ≈≈≈ · ░░░ ░░░",
+  ]
+}
+
+test "a mark on an unknown cell is listed as a line, until the cove is visited" {
+  (cove, walk, afterward) = each((Point.west, "llll", "afloat?"), (:south_west, "lll", "SW 3.6 m?"))
+  var app = on_the_beach()
+  _ = app.go_to(sun, cove)
+  expect not app.press(" ").contains("blew") and app.cursor_row().cursor_cell() == "░1?"
+  expect app.press("n").contains(" 1 {cove.letters} 3.6 m?")
+  expect app.press(walk).contains(" 1 {afterward}")
+}
+
+test "a line that's swept before its cove is visited leaves its cell unknown" {
+  (waits, clock, third) = each((5, "09:10", "░░░"), (4, "06:00", "≈≈≈"))
+  var app = on_the_beach()
+  expect app.press("w".repeat(waits)).contains("Fri 12, {clock}")
+  _ = app.press("l")
+  expect [sat, sun, mon].map(when => app.go_to(when, :south_east).cursor_cell())
+    == ["≈≈≈", "≈≈≈", third]
+  expect app.press("").contains("a later tide has taken any line") == (waits == 5)
+}
+
+test "a calm stays blotted, even when every cove has been seen" {
+  var app = on_the_beach(5)
+  _ = app.press("l".repeat(8))
+  row = app.go_to(each(sat, sun))
+  expect row.wind == "▒▒▒▒" and not row.cells.any(cell => cell.contains("░") or cell.contains("≈"))
+}
+
+test "No. 1 is in the same line, wet or dry" {
+  var app = on_the_beach(is_dry: each(false, true))
+  expect app.press("lll").contains("at 3.6 m") and app.press(" ").contains("You bag No. 1.")
+}
