@@ -52,13 +52,14 @@ pub type Game {
 
 pub fn Game.new(seed: Int, is_dry: Bool = false) -> Game {
   var sea = spill(seed)
+  spilled = sea.flotsam
   var weather = Weather(random.stream(seed, 1)), lookouts = random.stream(seed, 2)
 
   // The clock starts at the high tide of the spill.
   sea.high_tide(weather.next_tide(0), any_cove(edit lookouts))
   var game = Game { seed, is_dry, sea, weather, lookouts }
   game.pass_time_until(arrival)
-  if not is_dry { game.blots = blots.at_landing() }
+  if not is_dry { game.blots = blots.at_landing(game.sea, spilled) }
   game.see_cove()
   game
 }
@@ -94,7 +95,7 @@ fn Game.pass_time_until(edit self, time: Time) {
 }
 
 fn Game.see_cove(edit self) {
-  for tide, edit blot in @blots { blot = blot.after_visit(tide, @sea, @cove) }
+  for tide, edit blot in @blots { blot = blot.after_visit(tide, @sea, @cove, @now) }
 }
 
 pub fn Game.walk(edit self, direction: Direction) {
