@@ -129,7 +129,8 @@ fn draw_row(edit frame: Frame, row: Int, tide: Size, book: Notebook, game: Game,
   blot = game.blots.get(tide)
   wind = if blot is some(:wind(_)) { "▒▒▒▒" } else { weather.wind?.letters else "calm" }
   frame.put(wind_column, row, wind, text.on(page))
-  frame.put(current_column, row, arrows(weather.current), inks.blue.on(page, bold: true))
+  current = if blot is some(:current(_)) { "▒▒" } else { arrows(weather.current) }
+  frame.put(current_column, row, current, inks.blue.on(page, bold: true))
   for cove in Point.all {
     draw_cell(edit frame, row, Cell { tide, cove }, book, game, Inks { ..inks, page })
   }

@@ -48,7 +48,8 @@ fn is_unknown(cell: Cell, game: Game) -> Bool {
 test "each row shows its own tide, and the cursor is always in sight" (visit: Visit) {
   Page { app, rows, .. } = visit.page()
   cursor = app.notebook.cursor
-  expect rows.size >= 18 and rows.any(row => row.has_cursor)
+  clue_rows = if app.game.blots.get(cursor.tide) is some(:current(_)) { 2 } else { 0 }
+  expect rows.size + clue_rows >= 18 and rows.any(row => row.has_cursor)
   for at, row in rows {
     number = app.notebook.top_row + at
     expect row.when == "{calendar.date(745 * number)} {calendar.clock(745 * number)}"
@@ -59,7 +60,12 @@ test "each row shows its own tide, and the cursor is always in sight" (visit: Vi
     if app.game.sea.diary.get(number) is some(tide) {
       is_blotted = not visit.is_dry and number is 10 | 12 | 14
       expect row.wind == if is_blotted { "▒▒▒▒" } else { tide.wind?.letters else "calm" }
-      expect row.current == tide.current
+      if app.game.blots.get(number) is some(:current(_)) {
+        expect row.arrows == "▒▒"
+      } else {
+        expect row.current == tide.current and not row.arrows.contains("▒")
+      }
+
       expect row.bracketed == if row.has_cursor { cursor.cove } else { none }
     }
   }
@@ -200,7 +206,7 @@ test "in 16 colors the page is white, with no gray or cyan, and yellow only for 
 ) {
   var app = Visit { ..visit, palette: 1 }.page().app
   screen = as_shown(frame_after(edit app, ""), :ansi16)
-  glyphs = screen[1..screen.size - 3].flat_map(row => row)
+  glyphs = screen[1..3 + read_rows(screen).size].flat_map(row => row)
   expect glyphs.count(glyph => glyph.style.background == :white) > glyphs.size * 3 / 4
 
   // That's its tab, its sighting and its mark.

@@ -10,6 +10,7 @@ pub data Row {
   // The rest is only written once the tide has come.
   is_past: Bool,
   wind: Text,
+  arrows: Text,
   current: Int,
   cells: List<Text>,
   bracketed: Cove?,
@@ -29,7 +30,8 @@ fn text_at(row: [Glyph], column: Size, width: Size) -> Text {
 
 pub fn read_rows(screen: [List<Glyph>]) -> List<Row> {
   headings = visible_text(screen[2]) + " "
-  screen[3..screen.size - 3]
+  clue_at = screen.find_where(row => text_at(row, 1, 5) == "Clue:")
+  screen[3..(clue_at else screen.size - 3)]
     .filter(row => not text_at(row, 1, 3).is_empty())
     .map(row => read_row(row, headings))
 }
@@ -44,7 +46,7 @@ fn read_row(row: [Glyph], headings: Str) -> Row {
   // The last letter of a cove's heading is over the middle of its cells.
   middles = Point.all.map(cove => column_of(cove.letters, headings) + cove.letters.size - 1)
   cells = middles.map(middle => text_at(row, middle - 1, 3))
-  arrows = text_at(row, column_of("Current", headings), 7)
+  arrows = text_at(row, column_of("Current", headings) + 1, 6)
   Row {
     when: text_at(row, 1, height_at - 1).words().list().join(" "),
     height: text_at(row, height_at, 5),
@@ -52,6 +54,7 @@ fn read_row(row: [Glyph], headings: Str) -> Row {
     has_cursor: text_at(row, 0, 1) == "›",
     is_past: cells.all(cell => not cell.is_empty()),
     wind: text_at(row, wind_at, 5),
+    arrows,
     current: arrows.count("→") - arrows.count("←"),
     cells,
     bracketed: Point.all.first_where(cove => {

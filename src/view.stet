@@ -9,7 +9,7 @@ import ./cargo { Number, full_set }
 import ./game { Game }
 import ./island { cove_name }
 import ./notebook_page
-import ./paint { duck_yellow, ink, paper }
+import ./paint { duck_yellow, foam, ink, paper }
 import ./sidebar
 import ./tide_table
 import ./words
@@ -32,7 +32,8 @@ pub fn show(edit app: App) {
         :full_set => show_full_set(app)
         :leaving => ask_to_leave(edit app)
         :beach => show_beach(edit app)
-        :notebook => show_notebook(edit app, rows - bar_rows)
+        // A clue shortens its canvas, so the beach mustn't start with that canvas's size.
+        :notebook => ui.component("notebook", () => show_notebook(edit app, rows - bar_rows))
       }
     }
   })
@@ -112,11 +113,16 @@ fn show_beach(edit app: App) {
 fn show_notebook(edit app: App, rows: Size) {
   sea = app.game.sea
   edit book = app.notebook
+  clue = words.clue(book.cursor.tide, app.game)
 
   // This is outside any handler, since a resize can hide the cursor too.
-  book.scroll_to_cursor(rows - notebook_page.heading_rows, sea)
+  book.scroll_to_cursor(rows - notebook_page.heading_rows - clue.size, sea)
   title_bar(app.game)
   ui.canvas((edit frame) => notebook_page.draw(edit frame, book, app.game, app.palette))
+  ui.column(height: :fixed(clue.size), padding: (1, 0), style: foam.on(ink), () => {
+    for line in clue { ui.label(line, style: foam.on(ink)) }
+  })
+
   footer(words.report(book.following, sea), words.remark(book, app.game), [
     ("←↓↑→", "trace"),
     ("tab", "next duck"),

@@ -4,9 +4,11 @@ import ./island { Cove, Point }
 import ./notebook_reader { Row, read_rows }
 import ./screens { as_shown, frame_after, on_the_beach }
 
+const thu = "Thu 4 14:55"
 const sat = "Sat 6 04:10"
 const sun = "Sun 7 05:00"
 const mon = "Mon 8 05:50"
+const tue = "Tue 9 06:40"
 
 fn App.press(edit self, keys: Str) -> Text { frame_after(edit self, keys).text() }
 
@@ -79,4 +81,32 @@ test "a calm stays blotted, even when every cove has been seen" {
 test "No. 1 is in the same line, wet or dry" {
   var app = on_the_beach(is_dry: each(false, true))
   expect app.press("lll").contains("at 3.6 m") and app.press(" ").contains("You bag No. 1.")
+}
+
+test "a blotted current has a clue, which shows while the cursor is on its row" {
+  var app = on_the_beach()
+  expect app.go_to(thu).arrows == "▒▒"
+  screen = app.press("")
+  expect screen.contains("Clue: a blue barrel was afloat off SE just before this tide.")
+  expect screen.contains("haven't come across it") and screen.contains("onto Lantern Cove")
+  expect not app.press(each("j", "k")).contains("Clue")
+  expect app.go_to(tue).arrows == "▒▒"
+  expect app.press("").contains("Clue: an orange buoy was afloat off N just")
+}
+
+test "the barrel's first sighting is kept, and it leads to No. 4" {
+  var app = on_the_beach()
+  _ = app.press(each("ll", "lllh"))
+  _ = app.go_to(thu)
+  expect app.press("").contains("You first saw it on S at 3.9 m, on Wed 10 at 10:00.")
+  expect app.press("nll" + "j".repeat(14)).contains("(W)")
+  while app.standing < 41 { _ = app.press("k") }
+  expect app.press("").contains("at 4.1 m") and app.press(" ").contains("You bag No. 4.")
+}
+
+test "a dry diary has every wind and current" {
+  var app = on_the_beach(is_dry: true)
+  expect [sat, sun, mon].map(when => app.go_to(when).wind) == ["S", "S", "SE"]
+  expect [thu, tue].map(when => app.go_to(when).arrows) == ["←", "→"]
+  expect not app.press("").contains("Clue")
 }

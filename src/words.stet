@@ -91,6 +91,17 @@ fn entry(cell: Cell, game: Game) -> Text {
   }
 }
 
+// Returns the lines to show while the cursor is on this tide, which is none unless its current is
+// blotted.
+pub fn clue(tide: Size, game: Game) -> List<Text> {
+  some(:current(given)) = game.blots.get(tide) else return []
+  start = "Clue: {given.kind.title} was afloat off {given.off.letters} just before this tide."
+  seen = given.first_seen else return [start, "You haven't come across it on a beach yet."]
+  place = "on {seen.spot.cove.letters} at {metres(seen.spot.height)}"
+  time = "on {calendar.date(seen.time)} at {calendar.clock(seen.time)}"
+  [start, "You first saw it {place}, {time}."]
+}
+
 table rank(combed_in_vain: Size) -> Str {
   0      => "the Oceanographer"
   1..=3  => "the Reader of Tides"
