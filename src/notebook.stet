@@ -1,8 +1,11 @@
-// The player's place in the notebook, and their pencil marks. Nothing here says if a mark is right.
-import ./blots
+// The player's place in the notebook, and their pencil marks and guesses. Nothing here says if one
+// is right.
+import ./blots { Blot }
 import ./cargo { Number, Sighting }
+import ./clues
+import ./drift { Current }
 import ./game { Direction, Game }
-import ./island { Cove }
+import ./island { Cove, Point }
 import ./sea { Sea }
 
 // The printed tide table runs this many tides ahead, which reaches the next springs.
@@ -11,16 +14,20 @@ const tides_ahead = 29
 // The notebook has a row for each tide, and a column for each cove.
 pub data Cell { tide: Size, cove: Cove }
 
-// Why the pencil can't mark a cell.
-pub type PencilRefusal = no_duck | before_sighting | still_to_come
+// What a blot might hide. There's no wind in a calm.
+pub type Guess = wind(Point?) | current(Current)
+
+// Why a key did nothing.
+pub type Refusal = no_duck | before_sighting | still_to_come | nothing_to_guess
 
 pub data Notebook {
   following: Number? = none,
   cursor: Cell = Cell { tide: 0, cove: :north },
   top_row: Size = 0,
   marks: Map<Number, Cell> = Map(),
+  guesses: Map<Size, Guess> = Map(),
   // This is kept until the cursor moves, or the notebook is opened again.
-  refusal: PencilRefusal? = none,
+  refusal: Refusal? = none,
 }
 
 pub fn row_count(sea: Sea) -> Size { sea.diary.size + tides_ahead }
@@ -96,7 +103,7 @@ pub fn Notebook.scroll_to_cursor(edit self, rows_shown: Size, sea: Sea) {
 }
 
 // A mark has to be where it will show, or it would take the old one's place unseen.
-fn Notebook.pencil_refusal(self, sea: Sea) -> PencilRefusal? {
+fn Notebook.pencil_refusal(self, sea: Sea) -> Refusal? {
   number = @following else return :no_duck
   seen = leads(sea).get(number) else return :no_duck
   if @cursor.tide < seen.tide { return :before_sighting }
@@ -132,5 +139,37 @@ pub fn Notebook.toggle_mark(edit self, sea: Sea) {
     _ = @marks.swap_remove(number)
   } else {
     @marks[number] = @cursor
+  }
+}
+
+fn possible_guesses(blot: Blot) -> List<Guess> {
+  match blot {
+    :wind(_) => Point.all.map(point => Guess.wind(point)) + [Guess.wind(none)]
+    :current(_) => clues.currents.map(current => Guess.current(current))
+  }
+}
+
+// Steps the cursor's blot to its next guess, or from the last one to none. This is given only the
+// blots, so it can't judge a guess.
+pub fn Notebook.step_guess(edit self, blotted: Map<Size, Blot>) {
+  claim (@refusal is none) == blotted.has(@cursor.tide)
+  claim every tide: Size {
+    @guesses.get(tide) == (old @guesses).get(tide) or (tide == @cursor.tide and @refusal is none)
+  }
+
+  claim @cursor == old @cursor and @marks == old @marks
+
+  @refusal = none
+  blot = blotted.get(@cursor.tide) else {
+    @refusal = :nothing_to_guess
+    return
+  }
+
+  guesses = possible_guesses(blot)
+  at = guesses.find_where(guess => guess == @guesses.get(@cursor.tide))
+  if guesses.get(if at is some(current) { current + 1 } else { 0 }) is some(next) {
+    @guesses[@cursor.tide] = next
+  } else {
+    _ = @guesses.swap_remove(@cursor.tide)
   }
 }

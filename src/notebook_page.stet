@@ -5,8 +5,8 @@ import ./calendar
 import ./cargo { Number }
 import ./drift { Current, lowest }
 import ./game { Game }
-import ./island { Point }
-import ./notebook { Cell, Notebook, cell_of, leads }
+import ./island { Point, faces }
+import ./notebook { Cell, Guess, Notebook, cell_of, leads }
 import ./paint { Rgb, deep, duck_yellow, faded, foam, ink, paper, rgb, scarlet, shallows }
 import ./sea { Sea }
 import ./tide_table { height_of, time_of }
@@ -103,6 +103,17 @@ table arrows(current: Current) -> Str {
   2  => "→→"
 }
 
+fn wind_name(wind: Point?) -> Str { wind?.letters else "calm" }
+
+// What's written in place of a blotted entry.
+fn guess_or(smudge: Str, guess: Guess?) -> Text {
+  match guess {
+    none => smudge
+    some(:wind(wind)) => "{wind_name(wind)}?"
+    some(:current(current)) => "{arrows(current)}?"
+  }
+}
+
 fn draw_row(edit frame: Frame, row: Int, tide: Size, book: Notebook, game: Game, inks: Inks) {
   sea = game.sea
   page = if tide == book.cursor.tide { inks.cursor_row } else { inks.page }
@@ -126,10 +137,14 @@ fn draw_row(edit frame: Frame, row: Int, tide: Size, book: Notebook, game: Game,
     return
   }
 
-  blot = game.blots.get(tide)
-  wind = if blot is some(:wind(_)) { "▒▒▒▒" } else { weather.wind?.letters else "calm" }
+  guess = book.guesses.get(tide)
+  (wind, current): (Text, Text) = match game.blots.get(tide) {
+    none => (wind_name(weather.wind), arrows(weather.current))
+    some(:wind(_)) => (guess_or("▒▒▒▒", guess), arrows(weather.current))
+    some(:current(_)) => (wind_name(weather.wind), guess_or("▒▒", guess))
+  }
+
   frame.put(wind_column, row, wind, text.on(page))
-  current = if blot is some(:current(_)) { "▒▒" } else { arrows(weather.current) }
   frame.put(current_column, row, current, inks.blue.on(page, bold: true))
   for cove in Point.all {
     draw_cell(edit frame, row, Cell { tide, cove }, book, game, Inks { ..inks, page })
@@ -137,15 +152,21 @@ fn draw_row(edit frame: Frame, row: Int, tide: Size, book: Notebook, game: Game,
 }
 
 // How a cell looks when it's empty, and what's left of that beside a duck's number.
-table Look | empty: Str | remnant: Str {
-  line     | "≈≈≈"      | "≈"
-  bare     | " · "      | ""
-  unknown  | "░░░"      | "░"
+table Look     | empty: Str | remnant: Str {
+  line         | "≈≈≈"      | "≈"
+  bare         | " · "      | ""
+  unknown      | "░░░"      | "░"
+  guessed_line | "~~?"      | "~"
+  guessed_bare | " ·?"      | "·"
 }
 
-fn look_of(cell: Cell, game: Game) -> Look {
-  has_line = cell.has_line(game) else return :unknown
-  if has_line { :line } else { :bare }
+fn look_of(cell: Cell, book: Notebook, game: Game) -> Look {
+  if cell.has_line(game) is some(has_line) {
+    return if has_line { :line } else { :bare }
+  }
+
+  some(:wind(guess)) = book.guesses.get(cell.tide) else return :unknown
+  if faces(cell.cove, guess) { :guessed_line } else { :guessed_bare }
 }
 
 // Names the followed duck if it's one of these, or else the first. A ? marks a guess, and a + says
@@ -169,7 +190,7 @@ fn draw_cell(edit frame: Frame, row: Int, cell: Cell, book: Notebook, game: Game
     if cell_of(seen) == cell or book.mark(number, sea) == cell { here.push(number) }
   }
 
-  look = look_of(cell, game)
+  look = look_of(cell, book, game)
   is_followed = here.any(number => number == book.following)
   under = if is_followed { duck_yellow } else if look is :line { inks.weed } else { inks.page }
   column = cell_column(cell.cove)

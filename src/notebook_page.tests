@@ -16,6 +16,8 @@ table Stroke | keys: Str {
   pencil     | " "
   next_duck  | "\t"
   sighting   | "s"
+  guess      | "g"
+  far_guess  | "gggg"
 }
 
 data Visit {
@@ -59,11 +61,20 @@ test "each row shows its own tide, and the cursor is always in sight" (visit: Vi
     expect row.is_past == (745 * number <= app.game.now)
     if app.game.sea.diary.get(number) is some(tide) {
       is_blotted = not visit.is_dry and number is 10 | 12 | 14
-      expect row.wind == if is_blotted { "▒▒▒▒" } else { tide.wind?.letters else "calm" }
-      if app.game.blots.get(number) is some(:current(_)) {
+      guess = app.notebook.guesses.get(number)
+      expect row.wind == match guess {
+        some(:wind(wind)) => "{wind?.letters else "calm"}?"
+        else => if is_blotted { "▒▒▒▒" } else { tide.wind?.letters else "calm" }
+      }
+
+      if guess is some(:current(current)) {
+        expect row.current == current and row.arrows.ends_with("?")
+      } else if app.game.blots.get(number) is some(:current(_)) {
         expect row.arrows == "▒▒"
       } else {
-        expect row.current == tide.current and not row.arrows.contains("▒")
+        expect row.current == tide.current
+          and not row.arrows.contains("▒")
+          and not row.arrows.contains("?")
       }
 
       expect row.bracketed == if row.has_cursor { cursor.cove } else { none }
@@ -117,7 +128,10 @@ test "a cell names a missing duck just where it was last seen or is pencilled in
       (cell, shown) = (Cell { tide: book.top_row + at, cove }, row.cells[Int(cove)])
       here = missing.filter(duck => was_seen_in(duck, cell) or is_pencilled_in(duck, cell, book))
       (empty, under_mark) = if is_unknown(cell, app.game) {
-        ("░░░", "░")
+        match book.guesses.get(cell.tide) {
+          some(:wind(wind)) => if faces(cove, wind) { ("~~?", "~") } else { ("·?", "·") }
+          else => ("░░░", "░")
+        }
       } else if faces(cove, tide.wind) {
         ("≈≈≈", "≈")
       } else {

@@ -53,7 +53,7 @@ fn read_row(row: [Glyph], headings: Str) -> Row {
     bar: row.first_items(wind_at)[height_at + 5..].filter(glyph => glyph.is_visible()),
     has_cursor: text_at(row, 0, 1) == "›",
     is_past: cells.all(cell => not cell.is_empty()),
-    wind: text_at(row, wind_at, 5),
+    wind: text_at(row, wind_at, 6),
     arrows,
     current: arrows.count("→") - arrows.count("←"),
     cells,

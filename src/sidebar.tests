@@ -18,12 +18,17 @@ test "the list says what the diary says of each mark, and no more" (
   seed: Int,
   moves: List<Move>,
   marks: [(u8, Point); full_set],
+  guess: Point?,
 ) {
   var app = on_the_beach(seed, is_dry: each(false, true))
   for move in moves { players.make(edit app.game, move) }
   sea = app.game.sea
   for at, (tides_ago, cove) in marks {
     app.notebook.marks[at + 1] = Cell { tide: sea.diary.size - 1 - Int(tides_ago) % 16, cove }
+  }
+
+  for tide, blot in app.game.blots {
+    if blot is :wind(_) { app.notebook.guesses[tide] = :wind(guess) }
   }
 
   screen = frame_after(edit app, "").text()

@@ -110,6 +110,13 @@ fn show_beach(edit app: App) {
   if ui.is_pressed(:char('q')) { app.page = :leaving }
 }
 
+// There's no room for every key, so on a blot its own take the place of s.
+fn notebook_keys(is_on_blot: Bool) -> List<(Str, Str)> {
+  var keys: List<(Str, Str)> = [("←↓↑→", "trace"), ("tab", "next duck"), ("space", "pencil in")]
+  keys += if is_on_blot { [("g", "guess")] } else { [("s", "sighting")] }
+  keys + [("?", "rules"), ("n", "close")]
+}
+
 fn show_notebook(edit app: App, rows: Size) {
   sea = app.game.sea
   edit book = app.notebook
@@ -123,14 +130,8 @@ fn show_notebook(edit app: App, rows: Size) {
     for line in clue { ui.label(line, style: foam.on(ink)) }
   })
 
-  footer(words.report(book.following, sea), words.remark(book, app.game), [
-    ("←↓↑→", "trace"),
-    ("tab", "next duck"),
-    ("space", "pencil in"),
-    ("s", "sighting"),
-    ("?", "rules"),
-    ("n", "close"),
-  ])
+  keys = notebook_keys(app.game.blots.has(book.cursor.tide))
+  footer(words.report(book.following, sea), words.remark(book, app.game), keys)
 
   if is_either_pressed(:left, 'h') { book.move_across(:anticlockwise) }
   if is_either_pressed(:right, 'l') { book.move_across(:clockwise) }
@@ -140,6 +141,7 @@ fn show_notebook(edit app: App, rows: Size) {
   if ui.is_pressed(:tab, mods: :shift) { book.follow_previous(sea) }
   if ui.is_pressed(:char(' ')) { book.toggle_mark(sea) }
   if ui.is_pressed(:char('s')) { book.back_to_sighting(sea) }
+  if ui.is_pressed(:char('g')) { book.step_guess(app.game.blots) }
   if ui.is_pressed(:char('?')) { app.page = :rules }
   if is_either_pressed(:escape, 'n') or ui.is_pressed(:char('q')) { app.page = :beach }
 }

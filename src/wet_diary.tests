@@ -110,3 +110,47 @@ test "a dry diary has every wind and current" {
   expect [thu, tue].map(when => app.go_to(when).arrows) == ["←", "→"]
   expect not app.press("").contains("Clue")
 }
+
+test "a guessed wind fills the unknown cells, and leaves what's been seen" {
+  var app = on_the_beach()
+  blotted = app.go_to(mon).summary()
+  _ = app.press("g")
+  expect app.cursor_row().summary() == "N? | 9 ~~? ≈≈≈ ·? ·? ·? ·? ~~?"
+  for wind in ["NE", "E", "SE", "S", "SW", "W", "NW", "calm"] {
+    _ = app.press("g")
+    expect app.cursor_row().wind == "{wind}?" and app.cursor_row().cells[2] == "≈≈≈"
+  }
+
+  expect app.press("g").contains("Wed 10, 08:00") and app.cursor_row().summary() == blotted
+}
+
+test "a wrong guess stays when a visit contradicts it, but not in that cell" {
+  var app = on_the_beach()
+  _ = app.go_to(mon)
+  _ = app.press("gnhn")
+  expect app.cursor_row().summary() == "N? | 9 · ≈≈≈ ·? ·? ·? ·? ~~?"
+}
+
+test "a guess shows under a mark, and the list ignores it" {
+  (guesses, cell) = each((1, "·1?"), (7, "~1?"))
+  var app = on_the_beach()
+  _ = app.go_to(sun, :west)
+  expect not app.press(" " + "g".repeat(guesses)).contains("blew")
+  expect app.cursor_row().cursor_cell() == cell and app.press("n").contains(" 1 W 3.6 m?")
+}
+
+test "g steps a blotted current through all four" {
+  var app = on_the_beach()
+  _ = app.go_to(thu)
+  for arrows in ["←?", "·?", "→?", "→→?", "▒▒", "←?"] {
+    expect app.press("g").contains("Wed 10, 08:00") and app.cursor_row().arrows == arrows
+  }
+}
+
+test "g refuses a row without a blot" {
+  var app = on_the_beach()
+  row = app.go_to(each("Sat 6 16:35", "Tue 9 19:05"))
+  screen = app.press("g")
+  expect screen.contains("nothing to guess") and screen.contains("Wed 10, 08:00")
+  expect app.cursor_row() == row and not app.press("k").contains("nothing to guess")
+}

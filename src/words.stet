@@ -5,7 +5,7 @@ import ./cargo { Number }
 import ./drift { Height }
 import ./game { Game, Refusal }
 import ./island { cove_name }
-import ./notebook { Cell, Notebook, PencilRefusal }
+import ./notebook { Cell, Notebook }
 import ./scenery
 import ./sea { Sea }
 import ./tide_table { metres }
@@ -68,14 +68,15 @@ pub fn report(following: Number?, sea: Sea) -> Text {
   "{witness} saw No. {number} off {cove_name(seen.cove)} on {date}{company}."
 }
 
-table pencil_refusal(reason: PencilRefusal) -> Str {
-  :no_duck         => "There's no duck to pencil in."
-  :before_sighting => "This duck has been seen since then, so it can't be pencilled in here."
-  :still_to_come   => "This tide is still to come, so nothing can be pencilled in here."
+table notebook_refusal(reason: notebook.Refusal) -> Str {
+  :no_duck          => "There's no duck to pencil in."
+  :before_sighting  => "This duck has been seen since then, so it can't be pencilled in here."
+  :still_to_come    => "This tide is still to come, so nothing can be pencilled in here."
+  :nothing_to_guess => "There's no blot on this row, so there's nothing to guess."
 }
 
 pub fn remark(book: Notebook, game: Game) -> Text {
-  if book.refusal is some(reason) { pencil_refusal(reason) } else { entry(book.cursor, game) }
+  if book.refusal is some(reason) { notebook_refusal(reason) } else { entry(book.cursor, game) }
 }
 
 fn entry(cell: Cell, game: Game) -> Text {
