@@ -80,6 +80,17 @@ pub fn App.comb(edit self) {
   if not found.is_empty() { @page = :find(found) }
 }
 
+pub fn App.look_up(edit self) {
+  coming = @game.next_tide()
+  @game.look_up(@notebook.cursor.tide) catch reason {
+    @notebook.refusal = :lookup(reason)
+    return
+  }
+
+  @notebook.after_lookup(@game.sea)
+  @look_around(coming, "You read the harbor log.")
+}
+
 pub fn App.put_find_away(edit self) {
   @page = if @game.is_won() { :full_set } else { :beach }
 }

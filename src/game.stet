@@ -12,6 +12,10 @@ import ./weather { Weather }
 
 pub const walking_time = hour
 pub const combing_time = 4 * hour
+pub const lookup_time = 2 * hour
+
+// The ferry lands here, and the harbor log is kept here.
+pub const harbor: Cove = :east
 
 // The ferry lands at neaps, when the beaches have the most lines and the sea is about to take them.
 const arrival = 9 * day + 8 * hour
@@ -29,6 +33,7 @@ pub table Direction | steps: Int {
 }
 
 pub type Refusal = no_line | already_combed | too_dark | under_water
+pub type LookupRefusal = no_blot | away_from_harbor | too_dark
 
 pub type Game {
   pub readonly seed: Int,
@@ -37,8 +42,9 @@ pub type Game {
   // The diary's rows that can't be read in full, by tide.
   pub readonly blots: Map<Size, Blot> = Map(),
   pub readonly now: Time = 0,
-  pub readonly cove: Cove = :east,
+  pub readonly cove: Cove = harbor,
   pub readonly combed_in_vain: Size = 0,
+  pub readonly lookups: Size = 0,
   weather: Weather,
   lookouts: random.Rng,
 }
@@ -49,6 +55,7 @@ pub type Game {
   // Nothing but combing moves a thing or changes a line, apart from the tides that fall meanwhile.
   claim every method except [comb] { has_only_drifted(@sea, old @sea) }
   claim every method except [comb] { @combed_in_vain == old @combed_in_vain }
+  claim every method except [look_up] { @lookups == old @lookups }
 
 pub fn Game.new(seed: Int, is_dry: Bool = false) -> Game {
   var sea = spill(seed)
@@ -203,6 +210,29 @@ pub fn Game.comb(edit self, height: Height) -> List<Number> {
   if found.is_empty() { @combed_in_vain += 1 }
   @pass_time_until(@now + combing_time)
   found
+}
+
+// Restores this tide's row of the diary from the harbor log.
+pub fn Game.look_up(edit self, tide: Size) {
+  // Any blot can be looked up on Ferry Sands by day. A refusal changes nothing.
+  claim succeeds
+    == ((old @blots).has(tide) and old @cove == :east and calendar.is_daylight(old @now))
+  claim if fails { identical(self, old self) }
+  claim if succeeds {
+    @now == old @now + 2 * hour and @cove == old @cove and @lookups == old @lookups + 1
+  }
+
+  // This blot goes, and the others stay.
+  claim if succeeds {
+    every row: Size { @blots.has(row) == ((old @blots).has(row) and row != tide) }
+  }
+
+  if not @blots.has(tide) { fail LookupRefusal.no_blot }
+  if @cove != harbor { fail LookupRefusal.away_from_harbor }
+  if not calendar.is_daylight(@now) { fail LookupRefusal.too_dark }
+  _ = @blots.swap_remove(tide)
+  @lookups += 1
+  @pass_time_until(@now + lookup_time)
 }
 
 pub fn Game.is_won(self) -> Bool {

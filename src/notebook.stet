@@ -4,7 +4,7 @@ import ./blots { Blot }
 import ./cargo { Number, Sighting }
 import ./clues
 import ./drift { Current }
-import ./game { Direction, Game }
+import ./game { Direction, Game, LookupRefusal }
 import ./island { Cove, Point }
 import ./sea { Sea }
 
@@ -18,7 +18,12 @@ pub data Cell { tide: Size, cove: Cove }
 pub type Guess = wind(Point?) | current(Current)
 
 // Why a key did nothing.
-pub type Refusal = no_duck | before_sighting | still_to_come | nothing_to_guess
+pub type Refusal =
+  | no_duck
+  | before_sighting
+  | still_to_come
+  | nothing_to_guess
+  | lookup(LookupRefusal)
 
 pub data Notebook {
   following: Number? = none,
@@ -172,4 +177,13 @@ pub fn Notebook.step_guess(edit self, blotted: Map<Size, Blot>) {
   } else {
     _ = @guesses.swap_remove(@cursor.tide)
   }
+}
+
+// The cursor's row has been restored, and stays in view.
+pub fn Notebook.after_lookup(edit self, sea: Sea) {
+  @refusal = none
+  _ = @guesses.swap_remove(@cursor.tide)
+
+  // If there was no duck to follow, a tide may have brought one into sight meanwhile.
+  if @following is none { @following = leads(sea).keys().first() }
 }

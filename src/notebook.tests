@@ -60,3 +60,11 @@ test "the cursor stays on the page, and in sight" (moves: List<i8>) {
     expect book.top_row <= book.cursor.tide < book.top_row + 18 <= row_count(sea)
   }
 }
+
+test "a duck that's sighted during a lookup is followed if no other was, and the cursor stays" {
+  (before, after) = each((none, 3), (some(8), 8))
+  cursor = Cell { tide: 1, cove: :west }
+  var book = Notebook { following: before, cursor }
+  book.after_lookup(two_ashore())
+  expect book.following == after and book.cursor == cursor
+}

@@ -16,6 +16,7 @@ table Stroke | keys: Str {
   pencil     | " "
   next_duck  | "\t"
   sighting   | "s"
+  look_up    | "a"
   guess      | "g"
   far_guess  | "gggg"
 }
@@ -60,7 +61,7 @@ test "each row shows its own tide, and the cursor is always in sight" (visit: Vi
     expect row.has_cursor == (number == cursor.tide)
     expect row.is_past == (745 * number <= app.game.now)
     if app.game.sea.diary.get(number) is some(tide) {
-      is_blotted = not visit.is_dry and number is 10 | 12 | 14
+      is_blotted = app.game.blots.get(number) is some(:wind(_))
       guess = app.notebook.guesses.get(number)
       expect row.wind == match guess {
         some(:wind(wind)) => "{wind?.letters else "calm"}?"

@@ -113,7 +113,7 @@ fn show_beach(edit app: App) {
 // There's no room for every key, so on a blot its own take the place of s.
 fn notebook_keys(is_on_blot: Bool) -> List<(Str, Str)> {
   var keys: List<(Str, Str)> = [("←↓↑→", "trace"), ("tab", "next duck"), ("space", "pencil in")]
-  keys += if is_on_blot { [("g", "guess")] } else { [("s", "sighting")] }
+  keys += if is_on_blot { [("g", "guess"), ("a", "log 2h")] } else { [("s", "sighting")] }
   keys + [("?", "rules"), ("n", "close")]
 }
 
@@ -142,6 +142,7 @@ fn show_notebook(edit app: App, rows: Size) {
   if ui.is_pressed(:char(' ')) { book.toggle_mark(sea) }
   if ui.is_pressed(:char('s')) { book.back_to_sighting(sea) }
   if ui.is_pressed(:char('g')) { book.step_guess(app.game.blots) }
+  if ui.is_pressed(:char('a')) { app.look_up() }
   if ui.is_pressed(:char('?')) { app.page = :rules }
   if is_either_pressed(:escape, 'n') or ui.is_pressed(:char('q')) { app.page = :beach }
 }

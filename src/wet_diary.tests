@@ -2,6 +2,7 @@
 import ./app { App }
 import ./island { Cove, Point }
 import ./notebook_reader { Row, read_rows }
+import ./players
 import ./screens { as_shown, frame_after, on_the_beach }
 
 const thu = "Thu 4 14:55"
@@ -153,4 +154,81 @@ test "g refuses a row without a blot" {
   screen = app.press("g")
   expect screen.contains("nothing to guess") and screen.contains("Wed 10, 08:00")
   expect app.cursor_row() == row and not app.press("k").contains("nothing to guess")
+}
+
+test "a lookup takes two hours, and restores the row in place of any guess" {
+  var app = on_the_beach()
+  _ = app.go_to(sun)
+  expect app.press(each("", "g")).contains("g guess  a log 2h  ? rules  n close")
+  expect app.press("a").contains("Wed 10, 10:00")
+  expect app.cursor_row().summary() == "S | 3 · · ≈≈≈ ≈≈≈ ≈≈≈ · ·"
+
+  screen = app.press("a")
+  expect screen.contains("nothing to look up") and screen.contains("Wed 10, 10:00")
+  expect app.press("g").contains("nothing to guess") and app.game.lookups == 1
+  expect app.go_to(sat).wind == "▒▒▒▒"
+}
+
+test "a lookup restores a current, and its clue goes" {
+  var app = on_the_beach()
+  _ = app.go_to(thu)
+  expect not app.press("gga").contains("Clue") and app.cursor_row().arrows == "←"
+}
+
+test "the log can't be read from another cove or at night, and asking costs nothing" {
+  (keys, time, reason) =
+    each(("l", "Wed 10, 09:00", "kept at Ferry Sands"), ("www", "Thu 11, 20:45", "too dark"))
+  var app = on_the_beach()
+  _ = app.press(keys)
+  _ = app.go_to(sat)
+  screen = app.press("ga")
+  expect screen.contains(reason) and screen.contains(time)
+  expect app.cursor_row().wind == "N?" and app.game.lookups == 0
+  expect not app.press("g").contains(reason)
+}
+
+test "a lookup that starts by day finishes after dusk, and its tide is announced" {
+  var app = on_the_beach()
+  _ = app.press("lh".repeat(5))
+  _ = app.go_to(sat)
+  expect app.press("a").contains("Wed 10, 20:00") and app.cursor_row().wind == "S"
+  expect app.press("n").contains("You read the harbor log. High tide: 3.0 m")
+}
+
+test "in a dry game g and a refuse on every row" {
+  var app = on_the_beach(is_dry: true)
+  _ = app.press("n" + "k".repeat(20))
+  for _ in 0..48 {
+    expect app.press("g").contains("nothing to guess")
+    expect app.press("a").contains("nothing to look up")
+    expect app.press("j").contains("Wed 10, 08:00")
+  }
+}
+
+test "a lookup counts toward the title as a vain combing does, and the last page gives both" {
+  (lookups, in_vain, counts, title) = each(
+    (0, 0, "0 lines combed in vain and 0 lookups.", "the Oceanographer"),
+    (1, 0, "0 lines combed in vain and 1 lookup.", "the Reader of Tides"),
+    (2, 1, "1 line combed in vain and 2 lookups.", "the Reader of Tides"),
+    (2, 2, "2 lines combed in vain and 2 lookups.", "a Proper Beachcomber"),
+    (5, 7, "7 lines combed in vain and 5 lookups.", "the Sandhoppers' Friend"),
+  )
+
+  var app = on_the_beach()
+  for when in [sun, sat, mon, thu, tue][..lookups] {
+    _ = app.go_to(when)
+    _ = app.press("a")
+  }
+
+  edit game = app.game
+  while game.combed_in_vain < in_vain { players.make(edit game, players.plodder(game)) }
+  while not game.is_won() { players.make(edit game, players.reader(game)) }
+  app.put_find_away()
+  screen = app.press("")
+  expect screen.contains(counts) and screen.contains("call you {title}.")
+}
+
+test "a dry game's last page counts no lookups" {
+  var app = App { ..App(1, is_dry: true), page: :full_set }
+  expect app.press("").contains("with 0 lines combed in vain.")
 }

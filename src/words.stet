@@ -69,10 +69,13 @@ pub fn report(following: Number?, sea: Sea) -> Text {
 }
 
 table notebook_refusal(reason: notebook.Refusal) -> Str {
-  :no_duck          => "There's no duck to pencil in."
-  :before_sighting  => "This duck has been seen since then, so it can't be pencilled in here."
-  :still_to_come    => "This tide is still to come, so nothing can be pencilled in here."
-  :nothing_to_guess => "There's no blot on this row, so there's nothing to guess."
+  :no_duck                   => "There's no duck to pencil in."
+  :before_sighting           => "This duck has been seen since then, so it can't be pencilled in here."
+  :still_to_come             => "This tide is still to come, so nothing can be pencilled in here."
+  :nothing_to_guess          => "There's no blot on this row, so there's nothing to guess."
+  :lookup(:no_blot)          => "There's no blot on this row, so there's nothing to look up."
+  :lookup(:away_from_harbor) => "The harbor log is kept at Ferry Sands (E), so walk there first."
+  :lookup(:too_dark)         => "It's too dark to read the harbor log. Wait for dawn."
 }
 
 pub fn remark(book: Notebook, game: Game) -> Text {
@@ -103,7 +106,8 @@ pub fn clue(tide: Size, game: Game) -> List<Text> {
   [start, "You first saw it {place}, {time}."]
 }
 
-table rank(combed_in_vain: Size) -> Str {
+// A lookup counts as much as a line combed in vain.
+table rank(lapses: Size) -> Str {
   0      => "the Oceanographer"
   1..=3  => "the Reader of Tides"
   4..=11 => "a Proper Beachcomber"
@@ -112,11 +116,13 @@ table rank(combed_in_vain: Size) -> Str {
 
 pub fn score(game: Game) -> Text {
   days = game.days_spent().with_noun("day", "days")
-  "Every duck in {days}, with {game.combed_in_vain.with_noun("line", "lines")} combed in vain."
+  lines = game.combed_in_vain.with_noun("line", "lines")
+  lookups = if game.is_dry { "" } else { " and {game.lookups.with_noun("lookup", "lookups")}" }
+  "Every duck in {days}, with {lines} combed in vain{lookups}."
 }
 
 pub fn farewell(game: Game) -> Text {
-  "The islanders call you {rank(game.combed_in_vain)}. This was seed {game.seed}."
+  "The islanders call you {rank(game.combed_in_vain + game.lookups)}. This was seed {game.seed}."
 }
 
 expect listed([3]) == "No. 3"
