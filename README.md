@@ -2,11 +2,13 @@
 
 Twelve numbered bath ducks are circling an island. They hide in the lines of debris that the tides
 leave on its eight coves. With a tide table and a weather diary, work out which line each one is in,
-and comb it before a bigger tide moves it on.
+and comb it before a bigger tide moves it on. The diary got wet, so some of it has to be pieced
+together from the beaches first.
 
     stet build
     tmp/main             # a new spill
     tmp/main --seed 1    # the same spill, in the same weather, every time
+    tmp/main --dry       # with no blots in the diary
 
 It needs a UTF-8 terminal of at least 80 by 24, and looks best in full color.
 
@@ -24,14 +26,28 @@ At each high tide, in this order:
 | w | wait for high tide, or at night for dawn | |
 | Tab, Shift-Tab | | follow another duck |
 | s | | go back to its sighting |
+| g | | step through guesses for this row's blot |
+| a | | look the blot up, on Ferry Sands by day (2 hours) |
 | n | open the notebook | close it |
-| ? | read the rules | read the rules |
+| ? | read the rules (→ for their second page) | read the rules |
 | q | quit | close it |
+
+Three winds and up to two currents are blotted, and show as `▒▒`. Being on a cove fills in its unknown
+cells, `░░░`, until a later tide is as high. A blotted current has a clue, which shows while the cursor
+is on its row. Guesses are free, and never judged. A lookup counts toward your title like a line
+combed in vain. If you walk round the island on landing, you can work out every blot without one.
 
 For a first duck, start seed 1 and press `n`. No. 1 was seen off NE on Friday. Press ↓ → ↓ →, to go
 as the current did, and you reach `≈≈≈`: it was stranded on SE at 3.6 m. But the next tide has a red
-bar, since it was just as high. Press ↓ → →, to SW. No tide has reached 3.6 m since. Press Space to
-pencil that in, `n`, → three times, and Space to comb.
+bar, since it was just as high. Press ↓ → →, to SW. That tide's wind is blotted and the cell is `░░░`,
+so the duck may have landed or drifted on. No tide has reached 3.6 m since, so the beach will tell.
+Press Space to pencil it in, `n`, and → three times. There's a line at 3.6 m, and the cell is now
+filled in. Press Space to comb, and Space to carry on.
+
+For a second, press `n`, and Tab until you follow No. 4. Press ↓, to a blotted current. Its clue is a
+barrel that was off SE, and that you passed on S at 3.9 m. Only ← leads there: to E, then to SE
+and S with the next two tides, the second of which stranded it. So press `g` to guess ←, and ← to take the
+duck to W. Press Space, `n` and →, step to the line at 4.1 m with ↑, and comb it.
 
 ## What's proved
 For any tides, wind and current:

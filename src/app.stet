@@ -6,7 +6,7 @@ import ./game { Direction, Game }
 import ./notebook { Notebook }
 import ./words
 
-pub type Page = rules | beach | notebook | find(List<Number>) | full_set | leaving
+pub type Page = rules | wet_rules | beach | notebook | find(List<Number>) | full_set | leaving
 
 pub data App {
   game: Game,

@@ -23,15 +23,50 @@ const rules = """
   The tides are about to grow, and the lowest lines will go first.
   """
 
+const wet_rules = """
+  The water has blotted your diary. Recover each ▒▒ from the beaches.
+
+  Three winds are blotted, so their cells are unknown, shown by ░░░:
+    • Be on a cove, by day or night, and its cell is filled in for good.
+      But once a later tide has been as high, there's nothing to see.
+    • A wind leaves lines on three coves in a row, and a calm on none.
+
+  Up to two currents are blotted. Put the cursor on one for its clue:
+    • A big thing was afloat just before that tide. Find it on a beach,
+      then trace it like a duck with each of ←, ·, → and →→. Only one
+      leads to where it lay when you landed. Do the later blot first.
+
+  With the cursor on a blotted row:
+    • Press g to step through guesses. They show with ?, and are never
+      judged. A guessed wind puts ~~? for a line, and ·? for none.
+    • Press a to look it up in the harbor log, on Ferry Sands by day.
+      That takes two hours, and counts like a line combed in vain.
+
+  The list by the beach takes a mark on an unknown cell to be on a line.
+  Walk round the island on landing, and you can work out every blot.
+  """
+
 fn put_centered(edit frame: Frame, row: Int, text: Str, style: Style) {
   frame.put((frame.columns - text.char_count()) / 2, row, text, style)
 }
 
-pub fn draw_rules(edit frame: Frame) {
-  lines = rules.lines()
+pub fn draw_rules(edit frame: Frame, is_dry: Bool) {
+  turn_over = if is_dry {
+    ""
+  } else {
+    "\n\nBut your diary got wet. Press → to read what to do about that."
+  }
+
+  draw_text(edit frame, "LINES ON THE BEACH", rules + turn_over)
+}
+
+pub fn draw_wet_rules(edit frame: Frame) { draw_text(edit frame, "THE WET DIARY", wet_rules) }
+
+fn draw_text(edit frame: Frame, title: Str, text: Str) {
+  lines = text.lines()
   (left, top) = ((frame.columns - 72) / 2, (frame.rows - lines.size - 2) / 2)
   paint.fill(edit frame, paper)
-  put_centered(edit frame, top, "≈≈≈  LINES ON THE BEACH  ≈≈≈", deep.on(paper, bold: true))
+  put_centered(edit frame, top, "≈≈≈  {title}  ≈≈≈", deep.on(paper, bold: true))
   for at, line in lines {
     frame.put(left, top + 2 + at, line, ink.on(paper, bold: line.ends_with(":")))
   }

@@ -28,6 +28,7 @@ pub fn show(edit app: App) {
     } else {
       match app.page {
         :rules => show_rules(edit app)
+        :wet_rules => show_wet_rules(edit app)
         :find(found) => show_find(edit app, found)
         :full_set => show_full_set(app)
         :leaving => ask_to_leave(edit app)
@@ -49,8 +50,20 @@ fn is_either_pressed(key: Key, letter: Char) -> Bool {
 fn is_dismissed() -> Bool { is_either_pressed(:enter, ' ') or ui.is_pressed(:escape) }
 
 fn show_rules(edit app: App) {
-  ui.canvas((edit frame) => cards.draw_rules(edit frame))
-  key_bar([("space", "to the beach"), ("n", "notebook"), ("q", "quit")])
+  is_dry = app.game.is_dry
+  ui.canvas((edit frame) => cards.draw_rules(edit frame, is_dry))
+  rules_keys(edit app, if is_dry { [] } else { [("→", "the wet diary")] })
+  if not is_dry and is_either_pressed(:right, 'l') { app.page = :wet_rules }
+}
+
+fn show_wet_rules(edit app: App) {
+  ui.canvas((edit frame) => cards.draw_wet_rules(edit frame))
+  rules_keys(edit app, [("←", "first page")])
+  if is_either_pressed(:left, 'h') { app.page = :rules }
+}
+
+fn rules_keys(edit app: App, page_turn: List<(Str, Str)>) {
+  key_bar(page_turn + [("space", "to the beach"), ("n", "notebook"), ("q", "quit")])
   if is_dismissed() { app.page = :beach }
   if ui.is_pressed(:char('n')) { app.open_notebook() }
   if ui.is_pressed(:char('q')) { app.page = :leaving }

@@ -255,6 +255,23 @@ test "the game opens on the rules, which all fit, and ? brings them back" {
   expect press(edit app, each("?", "n?")) == rules
 }
 
+test "the wet diary has a second page of rules, which all fits" {
+  var app = App(1)
+  first = press(edit app, "")
+  second = press(edit app, each("l", "\x1b[C"))
+  expect first.contains("Press → to read") and second.contains("THE WET DIARY")
+  expect second.contains("work out every blot.") and second.contains("to be on a line.")
+  (keys, page) =
+    each(("h", "LINES ON"), (" ", "Wed 10, 08:00"), ("n", "Ducks"), ("q", "ferry home"))
+  expect press(edit app, keys).contains(page)
+}
+
+test "a dry game has one page of rules" {
+  var app = App(1, is_dry: true)
+  first = press(edit app, "")
+  expect not first.contains("wet") and press(edit app, "l") == first
+}
+
 test "a high tide is announced, with any sighting" {
   var app = on_the_beach()
   expect press(edit app, "w").contains("You wait. High tide: 3.0 m, ")
@@ -385,7 +402,10 @@ test "no keys break the screen or cut its words short" (
 test "every letter and digit can be read, on every page and in any palette" {
   var app = App { ..on_the_beach(), palette: each(palettes) }
   _ = press(edit app, "njljl \t \tjl n  ")  // This bags a duck, and makes three marks.
-  app.page = each(:rules, :beach, :notebook, :find([1, 2]), :full_set, :leaving)
+
+  // Two guesses, and a clue.
+  _ = press(edit app, "n" + "k".repeat(20) + "j".repeat(7) + "gjjjgkkk")
+  app.page = each(:rules, :wet_rules, :beach, :notebook, :find([1, 2]), :full_set, :leaving)
   for row in as_shown(frame_after(edit app, ""), app.palette) {
     lettering = row.filter(glyph => glyph.char is 'a'..='z' | 'A'..='Z' | '0'..='9')
     expect lettering.all(glyph => glyph.is_visible())

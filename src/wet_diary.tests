@@ -232,3 +232,14 @@ test "a dry game's last page counts no lookups" {
   var app = App { ..App(1, is_dry: true), page: :full_set }
   expect app.press("").contains("with 0 lines combed in vain.")
 }
+
+test "the directions in README.md lead to the first two ducks" {
+  var app = App(1)
+  expect app.press("njljl").contains("[≈≈≈]") and app.press("jll").contains("[░░░]")
+  expect app.press(" nlll").contains(" 1 SW 3.6 m?") and app.press(" ").contains("You bag No. 1.")
+  expect app.press(" n\t\t").contains("saw No. 4")
+  expect app.press("j").contains("You first saw it on S at 3.9 m")
+  expect app.press("gh nl").contains(" 4 W 4.1 m?")
+  while app.standing < 41 { _ = app.press("k") }
+  expect app.press(" ").contains("You bag No. 4.")
+}
