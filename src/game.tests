@@ -1,5 +1,5 @@
-import ./cargo { Sighting }
-import ./players { Move, deduce, make, plodder, reader }
+import ./drift { Tide }
+import ./players { Move, deduce, deduce_currents, deduce_wind, make, plodder, reader }
 
 // Returns a game in daylight, and the height of a line that can be combed at its cove.
 fn at_a_line() -> (Game, Height) {
@@ -159,15 +159,9 @@ fn model_clues(game: Game, number: Size) -> List<(Kind, Cove)> {
   for at, thing in before.flotsam {
     :afloat(off, 0) = thing.place else continue
     :ashore(cove, height) = game.sea.flotsam[at].place else continue
-    var ways_there = 0, other = copy diary
-    for current in -1..=2 {
-      other[number].current = current
-      if deduce(Sighting { tide: number - 1, cove: off }, other) == Spot { cove, height } {
-        ways_there += 1
-      }
+    if deduce_currents(number, off, Spot { cove, height }, diary).size == 1 {
+      found.push((thing.kind, off))
     }
-
-    if ways_there == 1 { found.push((thing.kind, off)) }
   }
 
   found
@@ -192,4 +186,54 @@ test "the earliest and the latest qualifying tide have their currents blotted, e
   }
 
   expect counts == Set.of([0, 1, 2])
+}
+
+fn walked_round(seed: Int) -> Game {
+  var game = Game(seed)
+  for _ in 0..7 { game.walk(:clockwise) }
+  game
+}
+
+// Wipes each blotted entry, and works it out again from the cells and the clues.
+fn mended_diary(game: Game) -> List<Tide> {
+  var diary = copy game.sea.diary
+  for number, blot in game.blots {
+    match blot {
+      :wind(seen) => diary[number].wind = deduce_wind(Point.all.filter(cove => seen[cove]))
+      :current(_) => diary[number].current = 0
+    }
+  }
+
+  // The earlier clue may have drifted through the later blot.
+  for number in reverse 0..diary.size {
+    some(:current(clue)) = game.blots.get(number) else continue
+    seen = clue.first_seen else panic("every cove has been visited")
+    [current] = deduce_currents(number, clue.off, seen.spot, diary) else panic("it's not settled")
+    diary[number].current = current
+  }
+
+  diary
+}
+
+test "a walk round the island settles every blot, and then the set needs no lookup or vain combing" (
+  seed: Int,
+) {
+  var game = walked_round(seed)
+  expect mended_diary(game) == game.sea.diary
+  while not game.is_won() and game.days_spent() < 365 { make(edit game, reader(game)) }
+  expect game.is_won() and game.combed_in_vain == 0 and game.lookups == 0
+}
+
+test "walking round first, reading takes under three fifths of the days of combing every line" {
+  var reading = 0, plodding = 0
+  for seed in 0..100 {
+    var game = walked_round(seed)
+    expect mended_diary(game) == game.sea.diary
+    while not game.is_won() { make(edit game, reader(game)) }
+    reading += game.days_spent()
+    plodding += played_by(plodder, seed).days_spent()
+  }
+
+  // The walk takes half a day's light. These come to 619 and 1,171 days.
+  expect 5 * reading < 3 * plodding
 }

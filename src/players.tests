@@ -1,9 +1,9 @@
 // Two players for tests. Both read the game's state, but never look at where a missing duck is.
 import ./calendar
 import ./cargo { Sighting }
-import ./drift { Height, Tide, highest, lowest }
+import ./drift { Current, Height, Tide, highest, lowest }
 import ./game { Game }
-import ./island { Point }
+import ./island { Cove, Point }
 import ./sea { Spot }
 
 pub type Move = left | right | wait | comb(Height)
@@ -29,6 +29,22 @@ pub fn deduce(seen: Sighting, diary: [Tide]) -> Spot? {
   }
 
   Spot { cove: Point.all[cove], height: try stranded_at }
+}
+
+// Works out a wind from the coves where it left a line. It blew from the middle one.
+pub fn deduce_wind(lines: [Cove]) -> Point? {
+  lines.first_where(cove => lines.has(cove.turned(-1)) and lines.has(cove.turned(1)))
+}
+
+// Returns each current that would have taken a thing from off a cove, at this tide, to this spot.
+pub fn deduce_currents(number: Size, off: Cove, spot: Spot, diary: [Tide]) -> List<Current> {
+  var trial = copy diary, fitting = List<Current>()
+  for current in -1..=2 {
+    trial[number].current = current
+    if deduce(Sighting { tide: number - 1, cove: off }, trial) == spot { fitting.push(current) }
+  }
+
+  fitting
 }
 
 // Negative if the shorter way is anticlockwise.

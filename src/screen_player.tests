@@ -1,8 +1,11 @@
 // A player who has only the screen and the keys, and does what the rules page says.
 import ./app { App }
+import ./drift { Tide }
 import ./island { Point }
 import ./notebook_reader { Row, read_rows, red_bar_below }
+import ./players { deduce_currents, deduce_wind }
 import ./screens { Glyph, as_shown, frame_after, palettes, visible_text }
+import ./sea { Spot }
 
 // Only `press` touches the app.
 type Terminal { app: App, rows: Int, screen: List<List<Glyph>> = [], lines: List<Text> = [] }
@@ -111,14 +114,7 @@ fn comb_at(edit terminal: Terminal, height: Str) {
   terminal.press(" ")
 }
 
-test "a player who sees only the screen gets the full set, and never combs in vain" {
-  seed = each(0..8)
-
-  // One who dawdles at first has to trace ducks that lay still from one spring tide to the next.
-  (rows, waits) = each((44, 0), (24, 0), (24, 70))
-  app = App { ..App(seed, is_dry: true), palette: palettes[seed % palettes.size] }
-  var terminal = Terminal { app, rows }
-  terminal.press(" " + "w".repeat(waits))
+fn collect_ducks(edit terminal: Terminal) {
   pencil_in_ducks(edit terminal)
   first_day = time_in(terminal.lines[0])[0]
   while not terminal.shows("F U L L  S E T") {
@@ -131,6 +127,66 @@ test "a player who sees only the screen gets the full set, and never combs in va
 
     if terminal.shows("High tide:") { pencil_in_ducks(edit terminal) }
   }
+}
 
+test "a player who sees only the screen gets the full set from a dry diary, and never combs in vain" {
+  seed = each(0..8)
+
+  // One who dawdles at first has to trace ducks that lay still from one spring tide to the next.
+  (rows, waits) = each((44, 0), (24, 0), (24, 70))
+  app = App { ..App(seed, is_dry: true), palette: palettes[seed % palettes.size] }
+  var terminal = Terminal { app, rows }
+  terminal.press(" " + "w".repeat(waits))
+  collect_ducks(edit terminal)
   expect terminal.shows("with 0 lines combed in vain")
+}
+
+fn point_named(letters: Str) -> Point? { Point.all.first_where(point => point.letters == letters) }
+
+fn tenths(metres: Str) -> Int {
+  metres.cut(' ').0.replace(".", "").to_int() else panic("no height")
+}
+
+// Copies a row into the player's own diary, and works out its wind from its cells.
+fn tide_in(row: Row) -> Tide {
+  lines = Point.all.filter(cove => row.cells[Int(cove)].contains("≈"))
+  Tide { height: tenths(row.height), wind: deduce_wind(lines), current: row.current }
+}
+
+// Goes up the notebook from the landing, and guesses each blot as it comes to it.
+fn mend_diary(edit terminal: Terminal) {
+  terminal.press("n" + "k".repeat(20))
+  var diary = read_rows(terminal.screen).filter(row => row.is_past).map(row => tide_in(row))
+  terminal.press("j".repeat(18))
+  last = read_rows(terminal.screen).last_where(row => row.is_past) else panic("no tide has come")
+  diary = diary[..18] + [tide_in(last)]
+
+  for number in reverse 0..diary.size {
+    row = read_rows(terminal.screen).first_where(each => each.has_cursor) else panic("no cursor")
+    if row.wind == "▒▒▒▒" {
+      terminal.press("g".repeat(if diary[number].wind is some(wind) { Int(wind) + 1 } else { 9 }))
+    } else if row.arrows == "▒▒" {
+      off = point_named(terminal.word_after("afloat off ")) else panic("the clue has no cove")
+      cove = point_named(terminal.word_after("saw it on ")) else panic("it hasn't been seen")
+      spot = Spot { cove, height: tenths(terminal.word_after("saw it on {cove.letters} at ")) }
+      [current] = deduce_currents(number, off, spot, diary) else panic("it's not settled")
+      diary[number].current = current
+      terminal.press("g".repeat(current + 2))
+    }
+
+    terminal.press("k")
+  }
+
+  // Tab puts the cursor back on a sighting.
+  terminal.press("\tn")
+}
+
+test "a player who walks round on landing mends the wet diary from the screen, and gets the set" {
+  seed = each(0, 1, 2, 3, 4, 5, 6, 63)
+  app = App { ..App(seed), palette: palettes[seed % palettes.size] }
+  var terminal = Terminal { app, rows: 24 }
+  terminal.press(" " + "l".repeat(7))
+  mend_diary(edit terminal)
+  collect_ducks(edit terminal)
+  expect terminal.shows("with 0 lines combed in vain and 0 lookups")
 }
