@@ -1,5 +1,6 @@
-import ./drift { Tide }
+import ./drift { Current, Tide }
 import ./players { Move, deduce, deduce_currents, deduce_wind, make, plodder, reader }
+import ./sea { rewritten }
 
 // Returns a game in daylight, and the height of a line that can be combed at its cove.
 fn at_a_line() -> (Game, Height) {
@@ -236,4 +237,16 @@ test "walking round first, reading takes under three fifths of the days of combi
 
   // The walk takes half a day's light. These come to 619 and 1,171 days.
   expect 5 * reading < 3 * plodding
+}
+
+// Returns the game as it would be if its blots hid this wind and current.
+pub fn with_other_secrets(game: Game, wind: Point?, current: Current) -> Game {
+  var twin = copy game
+  for number, blot in game.blots {
+    tide = game.sea.diary[number]
+    other = if blot is :wind(_) { Tide { ..tide, wind } } else { Tide { ..tide, current } }
+    twin.sea = rewritten(twin.sea, number, other, game.cove)
+  }
+
+  twin
 }

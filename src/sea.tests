@@ -87,3 +87,26 @@ test "a new line where a combed one lay is uncombed, and the bag is safe from th
   expect sea.lines.get(spot)?.is_combed == false and sea.bagged_count() == 1
   expect sea.comb(spot) == [3]
 }
+
+// Returns a sea that looks the same from this cove, but in which this tide had other weather. So
+// that tide's lines are elsewhere, and so is everything that's out of sight.
+pub fn rewritten(sea: Sea, number: Size, tide: Tide, here: Cove) -> Sea {
+  var other = copy sea
+  other.diary[number] = tide
+  is_standing = sea.diary[number + 1..].all(later => later.height < tide.height)
+  for cove in Point.all.filter(each => each != here and is_standing) {
+    spot = Spot { cove, height: tide.height }
+    _ = other.lines.swap_remove(spot)
+    if faces(cove, tide.wind) { other.lines[spot] = Line { tide: number } }
+  }
+
+  for edit duck in other.ducks {
+    if duck.place is not :bagged { duck.place = :afloat(here, 0) }
+  }
+
+  for edit thing in other.flotsam {
+    if not (thing.place is :ashore(cove, _) and cove == here) { thing.place = :afloat(here, 0) }
+  }
+
+  other
+}

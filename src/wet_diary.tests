@@ -1,8 +1,12 @@
 // Plays the wet diary by its keys, and reads it from an 80 by 24 screen with no colors.
 import ./app { App }
+import ./cargo { full_set }
+import ./drift { Current }
+import ./game { with_other_secrets }
 import ./island { Cove, Point }
+import ./notebook { Cell }
 import ./notebook_reader { Row, read_rows }
-import ./players
+import ./players { Move }
 import ./screens { as_shown, frame_after, on_the_beach }
 
 const thu = "Thu 4 14:55"
@@ -242,4 +246,42 @@ test "the directions in README.md lead to the first two ducks" {
   expect app.press("gh nl").contains(" 4 W 4.1 m?")
   while app.standing < 41 { _ = app.press("k") }
   expect app.press(" ").contains("You bag No. 4.")
+}
+
+data Secrets { wind: Point?, current: Current }
+
+// Compares the beach, and each blotted row as it is, with a mark and with a guess.
+fn expect_same_pages(take app: App, secrets: Secrets, cove: Cove) {
+  var twin = App { ..app, game: with_other_secrets(app.game, secrets.wind, secrets.current) }
+  var real = app
+  expect frame_after(edit real, "").runs() == frame_after(edit twin, "").runs()
+  for tide in real.game.blots.keys() {
+    real.open_notebook()
+    real.notebook.cursor = Cell { tide, cove }
+    (twin.page, twin.notebook) = (real.page, real.notebook)
+    for keys in ["", " ", "g", "n"] {
+      expect frame_after(edit real, keys).runs() == frame_after(edit twin, keys).runs()
+    }
+  }
+}
+
+test "no page changes, in a letter or a color, with what the blots hide" (
+  seed: Int,
+  moves: List<Move>,
+  marks: [(u8, Point); full_set],
+  secrets: Secrets,
+  cove: Cove,
+) {
+  var app = on_the_beach(seed)
+  for move in moves { players.make(edit app.game, move) }
+  for at, (row, marked) in marks {
+    app.notebook.marks[at + 1] = Cell { tide: 10 + 2 * (Int(row) % 3), cove: marked }
+  }
+
+  expect_same_pages(app, secrets, cove)
+}
+
+test "on landing, no page tells seed 1's blots from a northerly or a calm with other currents" {
+  secrets = each(Secrets { wind: :north, current: 2 }, Secrets { wind: none, current: 0 })
+  expect_same_pages(on_the_beach(), secrets, each(:south, :north_west))
 }
