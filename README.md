@@ -77,6 +77,18 @@ For any seed, and whatever the player does:
 - The game counts as won just when every duck is in the bag.
 - The pencil works on just the tides from a missing duck's last sighting until now. It moves or rubs
   out that duck's mark alone, and when it refuses, every mark stays.
+- As each walk, wait, combing or lookup ends, a blotted wind gains the cell of the player's cove, just
+  if no later tide has been as high. No other cell changes, and every cell that's filled in is right.
+- A clue keeps its thing and its cove. Its first sighting is never rewritten, and is only noted where
+  and when the player is on a cove with that thing. That it's always noted then is only tested.
+- After the landing no blot is added or moved, and only a lookup removes one.
+- A lookup works exactly on a blot, on Ferry Sands, in daylight. It takes two hours, removes that blot
+  alone, and is counted once. A refused lookup changes nothing in the game.
+- `g` refuses just the rows without a blot, and changes no mark and no other row's guess.
+
+A big thing is only accepted as a clue if it was afloat inshore off the cove that's named, and is
+ashore where the true current, and none of the other three, would have left it. Which things and
+tides are tried, and so which rows are blotted, is only tested.
 
 The proofs stop at the game's state. None is about the screen, or about which action a key calls and
 for which line. They cover calls that return, so they don't rule out a panic.
@@ -86,15 +98,22 @@ for which line. They cover calls that return, so they don't rule out a panic.
 - That the beach shows each line and its flotsam at the right height, and that they stand out from
   every sand, by day and night, wet, dry or awash. That's tried with no colors, 16, 256 and full
   color. The 16 are tried as xterm, VGA, Tango and Solarized paint them. Other themes may differ.
-- That the notebook's rows, red bars, sightings and marks are true, in each of those palettes.
+- That the notebook's rows, red bars, sightings, marks and guesses are drawn as they should be, in
+  each of those palettes, and the wording of two clues.
+- That the beach, its list and the notebook don't change, in a letter or a color, when the weather
+  under the blots is swapped for another.
+- That the right rows are blotted, the order of the guesses, and that a seed's sea is the same wet or
+  dry.
 - That the chart, the list by the beach, the forecast, the news, each find and the closing title are
   true.
 - That a spill has one of each big thing, and that every cove is watched at times.
 - The tide table's heights, and the water's level between high tides.
-- That a player who sees only the screen, and follows the rules page, gets the full set without
-  combing in vain. That's eight seeds, at 80 by 44 and 80 by 24, and also after idling for weeks.
+- That a player who sees only the screen, and follows the rules, gets the full set without
+  combing in vain. That's eight dry seeds, at 80 by 44 and 80 by 24, and also after idling for weeks.
+  It's also eight wet seeds at 80 by 24, by walking round the island first, with no lookup.
 - That one who reads the diary from the game's state does so for any seed tried, and on average in
-  less than half the days that it takes to comb every line.
+  less than half the days that it takes to comb every line. With a wet diary, a walk round the island
+  settles every blot, and it takes under three fifths of those days.
 
 Indexes and arithmetic that the compiler can't prove safe are checked at run time, as is that each
 height in the tide table is from 3.0 to 4.3 m.

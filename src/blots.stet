@@ -12,8 +12,57 @@ const blotted_winds: [Size; 3] = [10, 12, 14]
 // A blotted wind comes with the coves that have been seen in time, and whether each had its line.
 pub type Blot = wind(Map<Cove, Bool>) | current(Clue)
 
+// Whether each blot is on a tide that has come, and each cell that's been filled in is right.
+pub spec fn are_true(blots: Map<Size, Blot>, diary: [Tide]) -> Bool {
+  every number, blot in blots { number < diary.size and is_true(blot, diary[number]) }
+}
+
+spec fn is_true(blot: Blot, tide: Tide) -> Bool {
+  :wind(seen) = blot else return true
+  every cove, was_line in seen { was_line == faces(cove, tide.wind) }
+}
+
+// Whether `blot` is `earlier` with just what a player on this cove can add to it.
+spec fn is_visited(
+  blot: Blot,
+  earlier: Blot,
+  number: Size,
+  sea: Sea,
+  cove: Cove,
+  time: Time,
+) -> Bool {
+  match earlier {
+    :current(before) =>
+      blot is :current(clue) and clues.is_noted(clue, before, sea.flotsam, cove, time)
+    :wind(before) => blot is :wind(seen) and every each: Cove {
+      seen.get(each)
+        == if each == cove and number < sea.diary.size and is_unreached(number, sea.diary) {
+          some(faces(cove, sea.diary[number].wind))
+        } else {
+          before.get(each)
+        }
+    }
+  }
+}
+
+// Whether a visit to this cove explains every blot, and all that has been added to it.
+pub spec fn are_visited(
+  blots: Map<Size, Blot>,
+  earlier: Map<Size, Blot>,
+  sea: Sea,
+  cove: Cove,
+  time: Time,
+) -> Bool {
+  every number, blot in blots {
+    earlier.get(number) is some(before) and is_visited(blot, before, number, sea, cove, time)
+  }
+}
+
 // Returns the blots of a wet diary, by tide. `spilled` is the flotsam before the first tide.
 pub fn at_landing(sea: Sea, spilled: [Flotsam]) -> Map<Size, Blot> {
+  require blotted_winds.all(tide => tide < sea.diary.size)
+  claim are_true(result, sea.diary)
+
   var blots = Map.of(blotted_winds, tide => (tide, Blot.wind(Map())))
   var qualifying = List<(Size, Clue)>()
   for number in 0..sea.diary.size {
@@ -37,6 +86,9 @@ pub fn is_swept(number: Size, diary: [Tide]) -> Bool {
 
 // The player is on this cove. They go by what's on the beach, and never by the blotted entry.
 pub fn Blot.after_visit(self, number: Size, sea: Sea, cove: Cove, time: Time) -> Blot {
+  require number < sea.diary.size
+  claim is_visited(result, self, number, sea, cove, time)
+
   match self {
     :current(clue) => :current(clue.after_visit(sea.flotsam, cove, time))
     :wind(_) if is_swept(number, sea.diary) => self

@@ -34,10 +34,35 @@ fn outcome(off: Cove, number: Size, current: Current, diary: [Tide]) -> Place {
   replay(Place.afloat(off, 0).after(Tide { ..diary[number], current }), diary, number + 1)
 }
 
+// A drift can be split at any tide.
+proof fn drifts_on(place: Place, diary: [Tide], number: Size) {
+  require number < diary.size
+  claim drifted(place, diary, 0)
+    == drifted(drifted(place, diary[..number], 0).after(diary[number]), diary, number + 1)
+
+  if diary.size > number + 1 { drifts_on(place, diary[..diary.size - 1], number) }
+}
+
 // `spilled` is the thing as it was before the first tide.
 fn clue_from(spilled: Flotsam, number: Size, diary: [Tide]) -> Clue? {
+  require number < diary.size
+
+  // A clue is true, and its thing is ashore where the true current alone would have left it.
+  claim if result is some(clue) {
+    now = drifted(spilled.place, diary, 0)
+    clue.kind == spilled.kind
+      and drifted(spilled.place, diary[..number], 0) == :afloat(clue.off, 0)
+      and now is :ashore(_, _)
+      and every current: Current {
+        tide = Tide { ..diary[number], current }
+        (drifted(Place.afloat(clue.off, 0).after(tide), diary, number + 1) == now)
+          == (current == diary[number].current)
+      }
+  }
+
   :afloat(off, 0) = replay(spilled.place, diary[..number], 0) else return none
-  place = replay(spilled.place, diary, 0)
+  place = outcome(off, number, diary[number].current, diary)
+  proof drifts_on(spilled.place, diary, number)
   ways_there = currents.count(current => outcome(off, number, current, diary) == place)
   if place is :ashore(_, _) and ways_there == 1 { Clue { kind: spilled.kind, off } } else { none }
 }
@@ -56,8 +81,24 @@ pub fn find(number: Size, sea: Sea, spilled: [Flotsam]) -> Clue? {
   spilled.filter_map(thing => clue_from(thing, number, sea.diary)).first()
 }
 
+// Whether `clue` is `earlier`, apart from a first and true sight of its thing on this cove.
+pub spec fn is_noted(clue: Clue, earlier: Clue, things: [Flotsam], cove: Cove, time: Time) -> Bool {
+  clue == earlier
+    or (earlier.first_seen is none
+      and clue.kind == earlier.kind
+      and clue.off == earlier.off
+      and clue.first_seen is some(seen)
+      and seen.time == time
+      and seen.spot.cove == cove
+      and any thing in things {
+        thing.kind == clue.kind and thing.place == :ashore(cove, seen.spot.height)
+      })
+}
+
 // The player is on this cove, and notes the thing if it's lying there and they haven't yet.
 pub fn Clue.after_visit(self, things: [Flotsam], cove: Cove, time: Time) -> Clue {
+  claim is_noted(result, self, things, cove, time)
+
   if @first_seen is not none { return self }
   place = things.first_where(thing => thing.kind == @kind)?.place
   some(:ashore(on, height)) = place else return self

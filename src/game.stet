@@ -1,6 +1,6 @@
 // The beachcomber: where they are, what time it is, and what they can do about it.
 import random
-import ./blots { Blot }
+import ./blots { Blot, are_true, are_visited }
 import ./calendar { Time, day, hour }
 import ./cargo { Number, full_set }
 import ./drift { Height, Place, drifted }
@@ -57,6 +57,12 @@ pub type Game {
   claim every method except [comb] { @combed_in_vain == old @combed_in_vain }
   claim every method except [look_up] { @lookups == old @lookups }
 
+  // What's been filled in is true, and only a lookup removes a blot. None is ever added.
+  claim are_true(@blots, @sea.diary)
+  claim every method except [look_up] {
+    every tide: Size { @blots.has(tide) == (old @blots).has(tide) }
+  }
+
 pub fn Game.new(seed: Int, is_dry: Bool = false) -> Game {
   var sea = spill(seed)
   spilled = sea.flotsam
@@ -92,6 +98,7 @@ fn spill(seed: Int) -> Sea {
 fn Game.pass_time_until(edit self, time: Time) {
   proved require time >= @now
   claim @now == time
+  claim are_visited(@blots, old @blots, @sea, @cove, @now)
 
   for number in @sea.diary.size..=tide_table.latest(time) {
     @sea.high_tide(@weather.next_tide(number), any_cove(edit @lookouts))
@@ -102,12 +109,15 @@ fn Game.pass_time_until(edit self, time: Time) {
 }
 
 fn Game.see_cove(edit self) {
+  claim are_visited(@blots, old @blots, @sea, @cove, @now)
+
   for tide, edit blot in @blots { blot = blot.after_visit(tide, @sea, @cove, @now) }
 }
 
 pub fn Game.walk(edit self, direction: Direction) {
   claim @now == old @now + hour
   claim Int(@cove) == (Int(old @cove) + if direction is :clockwise { 1 } else { 7 }) % 8
+  claim are_visited(@blots, old @blots, @sea, @cove, @now)
 
   @cove = @cove.turned(direction.steps)
   @pass_time_until(@now + walking_time)
@@ -116,6 +126,7 @@ pub fn Game.walk(edit self, direction: Direction) {
 // By day this waits for the next high tide, and by night for dawn.
 pub fn Game.wait(edit self) {
   claim @cove == old @cove and @now > old @now
+  claim are_visited(@blots, old @blots, @sea, @cove, @now)
   claim @now
     == if calendar.is_daylight(old @now) {
       tide_table.time_of(old @sea.diary.size)
@@ -174,6 +185,7 @@ pub fn Game.comb(edit self, height: Height) -> List<Number> {
   }
 
   claim if succeeds { @now == old @now + 4 * hour and @cove == old @cove }
+  claim if succeeds { are_visited(@blots, old @blots, @sea, @cove, @now) }
   claim if succeeds {
     @combed_in_vain == old @combed_in_vain + if result.is_empty() { 1 } else { 0 }
   }
@@ -221,6 +233,8 @@ pub fn Game.look_up(edit self, tide: Size) {
   claim if succeeds {
     @now == old @now + 2 * hour and @cove == old @cove and @lookups == old @lookups + 1
   }
+
+  claim if succeeds { are_visited(@blots, old @blots, @sea, @cove, @now) }
 
   // This blot goes, and the others stay.
   claim if succeeds {

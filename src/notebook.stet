@@ -5,7 +5,7 @@ import ./cargo { Number, Sighting }
 import ./clues
 import ./drift { Current }
 import ./game { Direction, Game, LookupRefusal }
-import ./island { Cove, Point }
+import ./island { Cove, Point, faces }
 import ./sea { Sea }
 
 // The printed tide table runs this many tides ahead, which reaches the next springs.
@@ -40,6 +40,12 @@ pub fn row_count(sea: Sea) -> Size { sea.diary.size + tides_ahead }
 // Whether the tide in this cell left a line, or none if the player can't tell. Pages ask this, and
 // not the diary's wind, so that they give no blot away.
 pub fn Cell.has_line(self, game: Game) -> Bool? {
+  // The answer is true, and a blotted wind gives one just for the coves that have been seen.
+  claim if result is some(answer) { answer == faces(@cove, game.sea.diary[@tide].wind) }
+  claim (result is none)
+    == (@tide >= game.sea.diary.size
+      or (game.blots.get(@tide) is some(:wind(seen)) and not seen.has(@cove)))
+
   blots.has_line(try game.sea.diary.get(@tide), game.blots.get(@tide), @cove)
 }
 
