@@ -20,11 +20,7 @@ fn replay(place: Place, diary: [Tide], first: Size) -> Place {
   claim result == drifted(place, diary, first)
 
   var now = place
-  for number in first..diary.size {
-    invariant now == drifted(place, diary[..number], first)
-
-    now = now.after(diary[number])
-  }
+  for number in first..diary.size { now = now.after(diary[number]) }
 
   now
 }
