@@ -40,8 +40,9 @@
 - If the first red bar is below the notebook's page, the top right corner gives its date and time.
 - A duck has at most one pencil mark, on a tide from its last sighting until now. On any other tide
   the pencil refuses, says why, and leaves the old mark.
-- A notebook cell shows ≈ wherever its tide left a line, even under a mark, as in `≈1?`. For Nos. 10
-  to 12 that leaves no room for the ? of a guess or the + of a shared cell, so they show as `10≈`.
+- A notebook cell shows ≈ wherever I know that its tide left a line, even under a mark, as in `≈1?`.
+  For Nos. 10 to 12 that leaves no room for the mark's ? or the + of a shared cell, so they show as
+  `10≈`.
 - A sighting cancels a pencil mark on an earlier tide. The list by the beach says when a marked line
   has been swept away, but never whether a mark is right.
 - Six big things, such as a buoy, drift as the ducks do and show in their lines. They can't be taken.
@@ -72,3 +73,4 @@
 - A lookup has to start on Ferry Sands between 06:00 and 20:00, on a blotted row. It takes two hours,
   restores the whole row and replaces my guess. A tide in those hours is announced on the beach.
 - `g` and `a` say why they refuse, and a refusal costs nothing.
+- On a blotted row the key bar lists `g` and `a` in place of `s`, which still works.
