@@ -1,10 +1,8 @@
 # Notes
 
 ## Open questions
-- Is a cell where a duck was sighted "unknown" on a blotted row, though no line can have been left
-  there? Here it is, until I visit, so the list treats a mark on it as if a line had been left.
-- Should `--dry` mention the wet diary? Here it has no second page of rules, and its last page
-  doesn't count lookups, since there can be none.
+- Should `d` go by my guess at a blot? Here it refuses, guess or no guess. A wrong guess would take
+  the cursor where the thing never went, and following only right guesses would judge them.
 
 ## Rules that must always hold
 1. Each numbered duck exists exactly once: afloat, ashore or in my bag. What's in my bag stays there.
@@ -21,6 +19,8 @@
 9. If I walk round the island on landing, I can work out every blot, and finish with no lookup and no
    combing in vain.
 10. A seed has the same weather, ducks and sightings, wet or dry.
+11. `d` never takes the cursor anywhere that I wouldn't reach by tracing that step correctly by hand.
+12. `d` costs nothing, and never changes a pencil mark or the duck that I follow.
 
 ## Other rules
 - The cargo starts miles out and circles a mile closer with each tide. It crosses the last mile only
@@ -34,10 +34,13 @@
   possible.
 - A line that the flood has covered is shown awash, and moves at high water.
 - On a terminal of 16 colors, lines, flotsam and the player are black by day and white by night.
-  The notebook is black and blue on white.
+  The notebook and the pages of rules are black and blue on white.
 - Every duck is sighted as it comes inshore. At each tide one cove, chosen at random, is watched too,
   and ducks afloat there are sighted again. The notebook keeps only a duck's last sighting.
 - If the first red bar is below the notebook's page, the top right corner gives its date and time.
+- `d` takes the cursor down one row from a cell with no line or with a sighting, and from a line to
+  the first red bar. Then it goes across by that row's current. It refuses if that tide hasn't come.
+  The cursor then stays, and the notebook says why until it next moves.
 - A duck has at most one pencil mark, on a tide from its last sighting until now. On any other tide
   the pencil refuses, says why, and leaves the old mark.
 - A notebook cell shows ≈ wherever I know that its tide left a line, even under a mark, as in `≈1?`.
@@ -54,7 +57,8 @@
 ### The wet diary
 - The wind is blotted for the morning tides of Sat 6, Sun 7 and Mon 8. Being on a cove, by day or
   night, fills in its cell for good, if no later tide has yet been as high. Nothing else is deduced,
-  so the wind stays blotted even when all eight cells are known.
+  so the wind stays blotted even when all eight cells are known. A cell with a sighting is unknown too,
+  until I visit.
 - A tide before the landing qualifies for a blotted current if its wind isn't blotted, some duck was
   afloat or lifted at it after its last sighting as of the landing, and it has a clue. A clue is a
   big thing that was afloat inshore just after the previous tide, and at the landing lies at a cove
@@ -73,4 +77,8 @@
 - A lookup has to start on Ferry Sands between 06:00 and 20:00, on a blotted row. It takes two hours,
   restores the whole row and replaces my guess. A tide in those hours is announced on the beach.
 - `g` and `a` say why they refuse, and a refusal costs nothing.
-- On a blotted row the key bar lists `g` and `a` in place of `s`, which still works.
+- `d` refuses from an unknown cell, unless the page shows a sighting there, and when the row that it
+  would reach has a blotted current. Guesses and pencil marks make no difference to it.
+- The key bar lists `d` on every row. On a blotted row it lists `g` and `a` in place of `s`, which
+  still works.
+- `--dry` has no second page of rules, and its last page doesn't count lookups.
