@@ -1,6 +1,8 @@
 // Draws the pages that interrupt the game: the rules, a find, and the full set.
+import colors { ColorSupport }
 import extra/tui { Frame, Style }
 import ./cargo { Number, full_set }
+import ./notebook_page { inks_for }
 import ./paint { Rgb, deep, duck_yellow, foam, ink, paper, rgb, shallows }
 
 const rules = """
@@ -50,25 +52,28 @@ fn put_centered(edit frame: Frame, row: Int, text: Str, style: Style) {
   frame.put((frame.columns - text.char_count()) / 2, row, text, style)
 }
 
-pub fn draw_rules(edit frame: Frame, is_dry: Bool) {
+pub fn draw_rules(edit frame: Frame, is_dry: Bool, palette: ColorSupport) {
   turn_over = if is_dry {
     ""
   } else {
     "\n\nBut your diary got wet. Press → to read what to do about that."
   }
 
-  draw_text(edit frame, "LINES ON THE BEACH", rules + turn_over)
+  draw_text(edit frame, "LINES ON THE BEACH", rules + turn_over, palette)
 }
 
-pub fn draw_wet_rules(edit frame: Frame) { draw_text(edit frame, "THE WET DIARY", wet_rules) }
+pub fn draw_wet_rules(edit frame: Frame, palette: ColorSupport) {
+  draw_text(edit frame, "THE WET DIARY", wet_rules, palette)
+}
 
-fn draw_text(edit frame: Frame, title: Str, text: Str) {
+fn draw_text(edit frame: Frame, title: Str, text: Str, palette: ColorSupport) {
+  inks = inks_for(palette)
   lines = text.lines()
   (left, top) = ((frame.columns - 72) / 2, (frame.rows - lines.size - 2) / 2)
-  paint.fill(edit frame, paper)
-  put_centered(edit frame, top, "≈≈≈  {title}  ≈≈≈", deep.on(paper, bold: true))
+  paint.fill(edit frame, inks.page)
+  put_centered(edit frame, top, "≈≈≈  {title}  ≈≈≈", inks.blue.on(inks.page, bold: true))
   for at, line in lines {
-    frame.put(left, top + 2 + at, line, ink.on(paper, bold: line.ends_with(":")))
+    frame.put(left, top + 2 + at, line, ink.on(inks.page, bold: line.ends_with(":")))
   }
 }
 

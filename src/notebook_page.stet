@@ -21,10 +21,10 @@ const cell_width = 4
 const grid_end = grid_column + cell_width * Point.all.size
 
 // `page` and `cursor_row` are backgrounds, as is `weed`, which lies behind a line's cell.
-data Inks { page: Rgb, cursor_row: Rgb, weed: Rgb, faint: Rgb, blue: Rgb, bar: Rgb }
+pub data Inks { page: Rgb, cursor_row: Rgb, weed: Rgb, faint: Rgb, blue: Rgb, bar: Rgb }
 
 // With only 16 colors the paper would round to bright yellow, and the paler inks to gray and cyan.
-fn inks_for(palette: ColorSupport) -> Inks {
+pub fn inks_for(palette: ColorSupport) -> Inks {
   if palette is :ansi16 {
     (white, blue) = (rgb(0xbbbbbb), rgb(0x0000aa))
     return Inks { page: white, cursor_row: rgb(0xffffff), weed: white, faint: ink, blue, bar: blue }

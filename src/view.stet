@@ -51,13 +51,13 @@ fn is_dismissed() -> Bool { is_either_pressed(:enter, ' ') or ui.is_pressed(:esc
 
 fn show_rules(edit app: App) {
   is_dry = app.game.is_dry
-  ui.canvas((edit frame) => cards.draw_rules(edit frame, is_dry))
+  ui.canvas((edit frame) => cards.draw_rules(edit frame, is_dry, app.palette))
   rules_keys(edit app, if is_dry { [] } else { [("→", "the wet diary")] })
   if not is_dry and is_either_pressed(:right, 'l') { app.page = :wet_rules }
 }
 
 fn show_wet_rules(edit app: App) {
-  ui.canvas((edit frame) => cards.draw_wet_rules(edit frame))
+  ui.canvas((edit frame) => cards.draw_wet_rules(edit frame, app.palette))
   rules_keys(edit app, [("←", "first page")])
   if is_either_pressed(:left, 'h') { app.page = :rules }
 }

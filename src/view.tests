@@ -272,6 +272,28 @@ test "a dry game has one page of rules" {
   expect not first.contains("wet") and press(edit app, "l") == first
 }
 
+test "the pages of rules have the notebook's background in any palette" {
+  (is_dry, keys) = each((true, ""), (false, ""), (false, "l"))
+  var app = App { ..App(1, is_dry), palette: each(palettes) }
+  rules = as_shown(frame_after(edit app, keys), app.palette)[..23].flat_map(row => row)
+
+  // The notebook's tabs begin with a plain heading.
+  heading = as_shown(frame_after(edit app, "n"), app.palette)[1][1]
+  expect rules.all(glyph => glyph.style.background == heading.style.background)
+}
+
+test "in 16 colors the rules are black on white, under a blue title" {
+  var app = App { ..App(1), palette: :ansi16 }
+  screen = as_shown(frame_after(edit app, each("", "l")), :ansi16)
+  for row in screen[..23] {
+    is_title = row.first_where(glyph => glyph.char != ' ')?.char == '≈'
+    for glyph in row {
+      expect glyph.style.background == :white
+      expect glyph.char == ' ' or glyph.style.color == if is_title { :blue } else { :black }
+    }
+  }
+}
+
 test "a high tide is announced, with any sighting" {
   var app = on_the_beach()
   expect press(edit app, "w").contains("You wait. High tide: 3.0 m, ")
