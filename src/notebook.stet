@@ -7,6 +7,7 @@ import ./drift { Current }
 import ./game { Direction, Game, LookupRefusal }
 import ./island { Cove, Point, faces }
 import ./sea { Sea }
+import ./tide_table { height_of }
 
 // The printed tide table runs this many tides ahead, which reaches the next springs.
 const tides_ahead = 29
@@ -17,6 +18,14 @@ pub data Cell { tide: Size, cove: Cove }
 // What a blot might hide. There's no wind in a calm.
 pub type Guess = wind(Point?) | current(Current)
 
+// Why the page can't say where a thing went next. A blotted current comes with its tide.
+pub type DriftRefusal =
+  | still_to_come
+  | no_next_tide
+  | line_unreached
+  | unknown_cell
+  | blotted_current(Size)
+
 // Why a key did nothing.
 pub type Refusal =
   | no_duck
@@ -24,6 +33,7 @@ pub type Refusal =
   | still_to_come
   | nothing_to_guess
   | lookup(LookupRefusal)
+  | drift(DriftRefusal)
 
 pub data Notebook {
   following: Number? = none,
@@ -55,6 +65,42 @@ pub fn cell_of(seen: Sighting) -> Cell { Cell { tide: seen.tide, cove: seen.cove
 pub fn leads(sea: Sea) -> Map<Number, Sighting> {
   missing = sea.ducks.filter(duck => duck.place is not :bagged)
   Map.of_pairs(missing.filter_map(duck => (duck.number, try duck.last_seen)))
+}
+
+// Whether this tide comes after the cursor's, and would reach its line.
+pub fn is_threat(tide: Size, cursor: Cell) -> Bool {
+  tide > cursor.tide and height_of(tide) >= height_of(cursor.tide)
+}
+
+pub fn first_threat(cursor: Cell, sea: Sea) -> Size? {
+  for tide in cursor.tide..row_count(sea) {
+    if is_threat(tide, cursor) { return tide }
+  }
+
+  none
+}
+
+// Where a thing in this cell went next. This goes by what the page shows for certain, so it gives
+// no blot away, and a wrong guess or mark can't lead it astray.
+fn Cell.next(self, game: Game) -> Cell {
+  sea = game.sea
+  if @tide >= sea.diary.size { fail DriftRefusal.still_to_come }
+
+  // A sighted duck was afloat, even if its cell is unknown.
+  is_sighting = leads(sea).any((_, seen) => cell_of(seen) == self)
+  is_stranded = not is_sighting and (@has_line(game) else fail DriftRefusal.unknown_cell)
+  tide = if is_stranded {
+    first_threat(self, sea) else fail DriftRefusal.line_unreached
+  } else {
+    @tide + 1
+  }
+
+  if tide >= sea.diary.size {
+    fail if is_stranded { DriftRefusal.line_unreached } else { DriftRefusal.no_next_tide }
+  }
+
+  if game.blots.get(tide) is some(:current(_)) { fail DriftRefusal.blotted_current(tide) }
+  Cell { tide, cove: @cove.turned(sea.diary[tide].current) }
 }
 
 // A mark no longer counts once its duck has been bagged, or seen at a later tide.
@@ -105,6 +151,15 @@ pub fn Notebook.move_across(edit self, direction: Direction) {
 pub fn Notebook.move_down(edit self, rows: Int, sea: Sea) {
   @refusal = none
   @cursor.tide = (@cursor.tide + rows).clamp(0, row_count(sea) - 1)
+}
+
+pub fn Notebook.drift(edit self, game: Game) {
+  @cursor = @cursor.next(game) catch reason {
+    @refusal = :drift(reason)
+    return
+  }
+
+  @refusal = none
 }
 
 pub fn Notebook.scroll_to_cursor(edit self, rows_shown: Size, sea: Sea) {

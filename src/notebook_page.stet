@@ -6,7 +6,7 @@ import ./cargo { Number }
 import ./drift { Current, lowest }
 import ./game { Game }
 import ./island { Point, faces }
-import ./notebook { Cell, Guess, Notebook, cell_of, leads }
+import ./notebook { Cell, Guess, Notebook, cell_of, first_threat, is_threat, leads }
 import ./paint { Rgb, deep, duck_yellow, faded, foam, ink, paper, rgb, scarlet, shallows }
 import ./sea { Sea }
 import ./tide_table { height_of, time_of }
@@ -54,19 +54,6 @@ pub fn draw(edit frame: Frame, book: Notebook, game: Game, palette: ColorSupport
   if first_threat(book.cursor, sea) is some(tide) and tide >= end {
     point_below(edit frame, tide, inks)
   }
-}
-
-// Whether this tide comes after the cursor's, and would reach its line.
-fn is_threat(tide: Size, cursor: Cell) -> Bool {
-  tide > cursor.tide and height_of(tide) >= height_of(cursor.tide)
-}
-
-fn first_threat(cursor: Cell, sea: Sea) -> Size? {
-  for tide in cursor.tide..notebook.row_count(sea) {
-    if is_threat(tide, cursor) { return tide }
-  }
-
-  none
 }
 
 // The player can't scroll down to look for a red bar, since the bars change as the cursor moves.

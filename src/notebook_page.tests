@@ -19,6 +19,7 @@ table Stroke | keys: Str {
   look_up    | "a"
   guess      | "g"
   far_guess  | "gggg"
+  drift      | "d"
 }
 
 data Visit {

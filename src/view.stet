@@ -125,7 +125,12 @@ fn show_beach(edit app: App) {
 
 // There's no room for every key, so on a blot its own take the place of s.
 fn notebook_keys(is_on_blot: Bool) -> List<(Str, Str)> {
-  var keys: List<(Str, Str)> = [("←↓↑→", "trace"), ("tab", "next duck"), ("space", "pencil in")]
+  var keys: List<(Str, Str)> = [
+    ("←↓↑→", "trace"),
+    ("d", "drift"),
+    ("tab", "duck"),
+    ("space", "mark"),
+  ]
   keys += if is_on_blot { [("g", "guess"), ("a", "log 2h")] } else { [("s", "sighting")] }
   keys + [("?", "rules"), ("n", "close")]
 }
@@ -150,6 +155,7 @@ fn show_notebook(edit app: App, rows: Size) {
   if is_either_pressed(:right, 'l') { book.move_across(:clockwise) }
   if is_either_pressed(:up, 'k') { book.move_down(-1, sea) }
   if is_either_pressed(:down, 'j') { book.move_down(1, sea) }
+  if ui.is_pressed(:char('d')) { book.drift(app.game) }
   if ui.is_pressed(:tab) { book.follow_next(sea) }
   if ui.is_pressed(:tab, mods: :shift) { book.follow_previous(sea) }
   if ui.is_pressed(:char(' ')) { book.toggle_mark(sea) }

@@ -413,7 +413,7 @@ test "no keys break the screen or cut its words short" (
   choices: [u8; 30],
   extra: (u8, u8),
 ) {
-  keys = "hjkl w nwsga\t?q".char_list()
+  keys = "hjkl w nwsgad\t?q".char_list()
   var app = on_the_beach(seed)
   for group in choices.chunks(10) {
     typed = group.map(choice => "{keys[choice % keys.size]}").join("")

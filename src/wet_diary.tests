@@ -250,7 +250,8 @@ test "the directions in README.md lead to the first two ducks" {
 
 data Secrets { wind: Point?, current: Current }
 
-// Compares the beach, and each blotted row as it is, with a mark and with a guess.
+// Compares the beach, and each blotted row as it is, with a mark and with a guess. Then it drifts
+// from that row, and from the one above.
 fn expect_same_pages(take app: App, secrets: Secrets, cove: Cove) {
   var twin = App { ..app, game: with_other_secrets(app.game, secrets.wind, secrets.current) }
   var real = app
@@ -260,6 +261,11 @@ fn expect_same_pages(take app: App, secrets: Secrets, cove: Cove) {
     real.notebook.cursor = Cell { tide, cove }
     (twin.page, twin.notebook) = (real.page, real.notebook)
     for keys in ["", " ", "g", "n"] {
+      expect frame_after(edit real, keys).runs() == frame_after(edit twin, keys).runs()
+    }
+
+    for keys in ["nd", "kd"] {
+      (real.notebook.cursor, twin.notebook.cursor) = (Cell { tide, cove }, Cell { tide, cove })
       expect frame_after(edit real, keys).runs() == frame_after(edit twin, keys).runs()
     }
   }

@@ -68,14 +68,24 @@ pub fn report(following: Number?, sea: Sea) -> Text {
   "{witness} saw No. {number} off {cove_name(seen.cove)} on {date}{company}."
 }
 
-table notebook_refusal(reason: notebook.Refusal) -> Str {
-  :no_duck                   => "There's no duck to pencil in."
-  :before_sighting           => "This duck has been seen since then, so it can't be pencilled in here."
-  :still_to_come             => "This tide is still to come, so nothing can be pencilled in here."
-  :nothing_to_guess          => "There's no blot on this row, so there's nothing to guess."
-  :lookup(:no_blot)          => "There's no blot on this row, so there's nothing to look up."
-  :lookup(:away_from_harbor) => "The harbor log is kept at Ferry Sands (E), so walk there first."
-  :lookup(:too_dark)         => "It's too dark to read the harbor log. Wait for dawn."
+table notebook_refusal(reason: notebook.Refusal) -> Text {
+  :no_duck                       => "There's no duck to pencil in."
+  :before_sighting               => "This duck has been seen since then, so it can't be pencilled in here."
+  :still_to_come                 => "This tide is still to come, so nothing can be pencilled in here."
+  :nothing_to_guess              => "There's no blot on this row, so there's nothing to guess."
+  :lookup(:no_blot)              => "There's no blot on this row, so there's nothing to look up."
+  :lookup(:away_from_harbor)     => "The harbor log is kept at Ferry Sands (E), so walk there first."
+  :lookup(:too_dark)             => "It's too dark to read the harbor log. Wait for dawn."
+  :drift(:still_to_come)         => "This tide is still to come, so there's nothing here to trace."
+  :drift(:no_next_tide)          => "The next tide is still to come, so the trail ends here for now."
+  :drift(:line_unreached)        => "No tide has reached this line yet, so the trail ends here for now."
+  :drift(:unknown_cell)          => "The wind is blotted, so you can't be sure if this tide left a line here."
+  :drift(:blotted_current(tide)) => blotted_current(tide)
+}
+
+fn blotted_current(tide: Size) -> Text {
+  time = tide_table.time_of(tide)
+  "The current on {calendar.date(time)} at {calendar.clock(time)} is blotted, so take this step by hand."
 }
 
 pub fn remark(book: Notebook, game: Game) -> Text {

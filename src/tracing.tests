@@ -1,0 +1,253 @@
+// Traces ducks with d, and compares it with a player who takes each step by hand.
+import ./app { App }
+import ./cargo { full_set }
+import ./drift { Current }
+import ./game { Game }
+import ./island { Cove, Point }
+import ./notebook { Cell, Guess, Notebook }
+import ./notebook_reader { Row, read_rows }
+import ./players { Move }
+import ./screens { as_shown, frame_after, on_the_beach }
+
+const no_next_tide = "The next tide is still to come"
+const line_unreached = "No tide has reached this line yet"
+
+fn App.press(edit self, keys: Str) -> Text { frame_after(edit self, keys).text() }
+
+fn App.rows(edit self) -> List<Row> { read_rows(as_shown(frame_after(edit self, ""), :no_color)) }
+
+fn App.cursor_row(edit self) -> Row {
+  @rows().first_where(row => row.has_cursor) else panic("there's no cursor")
+}
+
+// Opens the notebook if need be, and puts the cursor on this row and cove.
+fn App.go_to(edit self, when: Str, cove: Cove = :north) -> Row {
+  if @page is not :notebook { @open_notebook() }
+  (@notebook.cursor.tide, @notebook.cursor.cove) = (0, cove)
+  @notebook.cursor.tide =
+    @rows().find_where(row => row.when == when) else panic("no row for {when}")
+  @cursor_row()
+}
+
+fn App.follow(edit self, number: Int) {
+  var screen = @press("n")
+  while not screen.contains("saw No. {number} ") { screen = @press("\t") }
+}
+
+// Presses d, and says where the screen then shows the cursor.
+fn App.drift(edit self) -> Text {
+  _ = @press("d")
+  row = @cursor_row()
+  cove = row.bracketed else panic("no cell is bracketed")
+  "{cove.letters} on {row.when}"
+}
+
+// Presses d, and says whether it gave this reason and left the page as it was.
+fn App.refuses(edit self, reason: Str) -> Bool {
+  before = @rows()
+  @press("d").contains(reason) and @rows() == before
+}
+
+test "d goes down a row and round from NW to N, but not to or from a tide that's still to come" {
+  var app = on_the_beach()
+  app.follow(11)
+  expect app.drift() == "N on Wed 10 07:30" and app.refuses(no_next_tide)
+  _ = app.press("jj")
+  expect app.cursor_row().when == "Thu 11 08:20"
+  expect app.refuses("still to come, so there's nothing here to trace")
+  expect app.press("").contains("Wed 10, 08:00")
+}
+
+test "d stops at a line until a tide has reached it" {
+  var app = on_the_beach()
+  _ = app.press("w")
+  app.follow(11)
+  expect app.drift() == "N on Wed 10 07:30" and app.drift() == "NW on Wed 10 19:55"
+  expect app.cursor_row().cursor_cell() == "≈≈≈" and app.refuses(line_unreached)
+  expect not app.press("nwn").contains(line_unreached)
+  expect app.drift() == "W on Thu 11 08:20"
+}
+
+test "d works from any cell, and doesn't change the duck that's followed" {
+  var app = on_the_beach()
+  _ = app.go_to("Mon 1 00:00", :south)
+  expect List.filled_by(5, _ => app.drift()) == [
+    "SE on Mon 1 12:25",
+    "E on Tue 2 00:50",
+    "S on Tue 2 13:15",
+    "W on Wed 3 01:40",
+    "NW on Wed 3 14:05",
+  ]
+
+  expect app.cursor_row().cursor_cell() == "8" and app.press("").contains("saw No. 1 ")
+}
+
+test "d passes over the tides that are lower than a line" {
+  var app = on_the_beach()
+  row = app.go_to("Sun 7 17:25", :south)
+  expect row.height == "3.4 m" and row.cursor_cell() == "≈≈≈"
+  for _ in 0..8 {
+    expect app.refuses(line_unreached)
+    _ = app.press("nwn")
+  }
+
+  expect app.drift() == "SW on Sat 13 10:00"
+}
+
+test "the page scrolls to a red bar that was below it" {
+  var app = on_the_beach()
+  expect app.press("w".repeat(17)).contains("Tue 16, 12:30")
+  row = app.go_to("Thu 4 02:30", :west)
+  expect row.height == "4.2 m" and row.cursor_cell() == "≈≈≈"
+  expect app.drift() == "N on Tue 16 12:30"
+}
+
+test "d leaves a pencil mark and the list alone, and does nothing on the beach" {
+  var app = on_the_beach()
+  app.follow(11)
+  _ = app.press("hhhh")
+  beach = app.press(" sn")
+  _ = app.press("n")
+  expect beach.contains("11 swept!") and app.drift() == "N on Wed 10 07:30"
+  _ = app.press("shhhh")
+  row = app.cursor_row()
+  expect row.when == "Tue 9 19:05" and row.bracketed == :south_east and row.cursor_cell() == "11≈"
+  expect app.press("n") == beach
+
+  book = app.notebook
+  expect app.press("d") == beach and app.notebook == book
+}
+
+test "d goes straight down if there's no current" {
+  var app = on_the_beach(2)
+  app.follow(9)
+  expect app.cursor_row().when == "Wed 3 01:40" and app.cursor_row().bracketed == :south_east
+  expect app.drift() == "SE on Wed 3 14:05" and app.cursor_row().arrows == "·"
+}
+
+test "a refusal shows until the cursor next moves, by d or by any other key" {
+  var app = on_the_beach()
+  app.follow(11)
+  expect app.press("dd").contains(no_next_tide) and app.press("").contains(no_next_tide)
+  expect not app.press(each("h", "k", "s", "\t")).contains(no_next_tide)
+
+  _ = app.go_to("Mon 1 00:00")
+  expect app.press("g").contains("nothing to guess")
+  expect not app.press("d").contains("nothing to guess")
+}
+
+test "the key bar lists d on every row, and all of it fits" {
+  var app = on_the_beach()
+  _ = app.press("n" + "k".repeat(20))
+  for tide in 0..48 {
+    own = if app.game.blots.has(tide) { "g guess  a log 2h" } else { "s sighting" }
+    expect app.press("").lines()[23].trim()
+      == "←↓↑→ trace  d drift  tab duck  space mark  {own}  ? rules  n close"
+    _ = app.press("j")
+  }
+}
+
+test "d refuses an unknown cell, whatever is guessed or pencilled in, until its cove is visited" {
+  var app = on_the_beach()
+  _ = app.go_to("Sun 7 05:00", :west)
+  _ = app.press(each("", " ", "g".repeat(5), "g".repeat(7)))
+  expect app.refuses("The wind is blotted, so you can't be sure")
+  _ = app.press("nlllln")
+  expect app.drift() == "NW on Sun 7 17:25"
+}
+
+test "d goes on from a sighting on an unknown cell, while the page shows it" {
+  var app = on_the_beach()
+  expect app.go_to("Sat 6 04:10", :west).cursor_cell() == "10"
+  expect app.drift() == "NW on Sat 6 16:35"
+  expect app.press("n ").contains("You bag No. 10")
+  expect app.go_to("Sat 6 04:10", :west).cursor_cell() == "░░░"
+  expect app.refuses("The wind is blotted, so you can't be sure")
+}
+
+test "d refuses to go by a blotted current, whatever is guessed, until it's looked up" {
+  var app = on_the_beach()
+  app.follow(4)
+  _ = app.press("j" + "g".repeat(each(0..5)) + "s")
+  expect app.refuses("The current on Thu 4 at 14:55 is blotted, so take this step by hand.")
+  _ = app.press("jas")
+  expect app.drift() == "W on Thu 4 14:55"
+}
+
+// Takes one step as the rules say, from a page with no marks or guesses on it.
+fn step_by_hand(from: Cell, rows: [Row]) -> Cell? {
+  start = rows[from.tide]
+  shown = start.cells[Int(from.cove)]
+  if not start.is_past or shown == "░░░" { return none }
+  below = rows[from.tide + 1..]
+  at = try below.find_where(row => shown != "≈≈≈" or row.height >= start.height)
+  if not below[at].is_past or below[at].arrows == "▒▒" { return none }
+  Cell { tide: from.tide + 1 + at, cove: Point.all[(Int(from.cove) + below[at].current + 8) % 8] }
+}
+
+// Tries d from every cell, with this notebook's marks and guesses.
+fn expect_steps_as_by_hand(game: Game, book: Notebook) {
+  var blank = App { game }
+  size = (80, 6 + notebook.row_count(game.sea))
+  rows = read_rows(as_shown(frame_after(edit blank, "n" + "k".repeat(size.1), size), :no_color))
+  expect rows.size == notebook.row_count(game.sea)
+  for tide in 0..rows.size {
+    for cove in Point.all {
+      before = Notebook { ..book, cursor: Cell { tide, cove } }
+      var after = copy before
+      after.drift(game)
+      next = step_by_hand(before.cursor, rows)
+      expect (after.refusal is none) == (next is not none)
+      expect after == Notebook { ..before, cursor: next else before.cursor, refusal: after.refusal }
+    }
+  }
+}
+
+test "from every cell, d does just what a player can do by hand from the screen" (
+  seed: Int,
+  is_dry: Bool,
+  moves: List<Move>,
+  marks: [(u8, Point); full_set],
+  guesses: (Point?, Current),
+) {
+  var game = Game(seed, is_dry), book = Notebook {}
+  for move in moves { players.make(edit game, move) }
+  book.open(game.sea)
+  for at, (row, cove) in marks {
+    book.marks[at + 1] = Cell { tide: row % game.sea.diary.size, cove }
+  }
+
+  for tide, blot in game.blots {
+    book.guesses[tide] = if blot is :wind(_) {
+      Guess.wind(guesses.0)
+    } else {
+      Guess.current(guesses.1)
+    }
+  }
+
+  expect_steps_as_by_hand(game, book)
+}
+
+test "that holds after weeks, when a spring tide's line can outlast the next springs" {
+  var game = Game(each(1, 2))
+  while game.sea.diary.size < 90 { game.wait() }
+  expect_steps_as_by_hand(game, Notebook {})
+}
+
+test "in a dry diary, d leads from each sighting to where that duck is now" (
+  seed: Int,
+  moves: List<Move>,
+) {
+  var game = Game(seed, is_dry: true)
+  for move in moves { players.make(edit game, move) }
+  for number, seen in notebook.leads(game.sea) {
+    var book = Notebook { cursor: notebook.cell_of(seen) }
+    while book.refusal is none { book.drift(game) }
+    Cell { tide, cove } = book.cursor
+    expect game.sea.duck(number).place == match book.refusal {
+      some(:drift(:line_unreached)) => :ashore(cove, game.sea.diary[tide].height)
+      some(:drift(:no_next_tide)) => :afloat(cove, 0)
+      else => panic("a dry diary has no other refusal")
+    }
+  }
+}
