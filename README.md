@@ -24,6 +24,7 @@ At each high tide, in this order:
 | ↑ ↓ or k j | step to another line | move through the tides |
 | Space | comb this line (4 hours) | pencil the duck in here, or rub it out |
 | w | wait for high tide, or at night for dawn | |
+| d | | drift one step, to where a thing in this cell went next |
 | Tab, Shift-Tab | | follow another duck |
 | s | | go back to its sighting |
 | g | | step through guesses for this row's blot |
@@ -36,13 +37,16 @@ Three winds and up to two currents are blotted, and show as `▒▒`. Being on a
 cells, `░░░`, until a later tide is as high. A blotted current has a clue, which shows while the cursor
 is on its row. Guesses are free, and never judged. A lookup counts toward your title like a line
 combed in vain. If you walk round the island on landing, you can work out every blot without one.
+`d` goes only by what you know for certain. It won't step from `░░░` or by a blotted current, even
+with a guess, so take those steps with the arrows.
 
 For a first duck, start seed 1 and press `n`. No. 1 was seen off NE on Friday. Press ↓ → ↓ →, to go
 as the current did, and you reach `≈≈≈`: it was stranded on SE at 3.6 m. But the next tide has a red
 bar, since it was just as high. Press ↓ → →, to SW. That tide's wind is blotted and the cell is `░░░`,
 so the duck may have landed or drifted on. No tide has reached 3.6 m since, so the beach will tell.
 Press Space to pencil it in, `n`, and → three times. There's a line at 3.6 m, and the cell is now
-filled in. Press Space to comb, and Space to carry on.
+filled in. Press Space to comb, and Space to carry on. Next time, `d` can do the counting: three
+presses take that same trail.
 
 For a second, press `n`, and Tab until you follow No. 4. Press ↓, to a blotted current. Its clue is a
 barrel that was off SE, and that you passed on S at 3.9 m. Only ← leads there: to E, then to SE

@@ -20,6 +20,7 @@ const rules = """
       row's current says. Repeat until you land on ≈≈≈. It was stranded.
     • It lies there until a tide as high or higher, shown by a red bar.
       If one has come, carry on from that row, with that row's current.
+    • Or press d, and the cursor takes one such step for you.
     • Pencil it in, walk to that cove, and comb the line at that height.
 
   The tides are about to grow, and the lowest lines will go first.
@@ -44,6 +45,7 @@ const wet_rules = """
     • Press a to look it up in the harbor log, on Ferry Sands by day.
       That takes two hours, and counts like a line combed in vain.
 
+  The d key won't step by a blot or a guess, so take those steps by hand.
   The list by the beach takes a mark on an unknown cell to be on a line.
   Walk round the island on landing, and you can work out every blot.
   """

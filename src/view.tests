@@ -251,6 +251,7 @@ test "the game opens on the rules, which all fit, and ? brings them back" {
   var app = App(1)
   rules = press(edit app, "")
   expect rules.contains("LINES ON THE BEACH") and rules.contains("will go first.")
+  expect rules.contains("press d, and the cursor takes one such step")
   expect press(edit app, " ").contains("Wed 10, 08:00")
   expect press(edit app, each("?", "n?")) == rules
 }
@@ -261,6 +262,7 @@ test "the wet diary has a second page of rules, which all fits" {
   second = press(edit app, each("l", "\x1b[C"))
   expect first.contains("Press → to read") and second.contains("THE WET DIARY")
   expect second.contains("work out every blot.") and second.contains("to be on a line.")
+  expect second.contains("The d key won't step by a blot or a guess, so take those steps by hand.")
   (keys, page) =
     each(("h", "LINES ON"), (" ", "Wed 10, 08:00"), ("n", "Ducks"), ("q", "ferry home"))
   expect press(edit app, keys).contains(page)

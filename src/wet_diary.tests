@@ -248,6 +248,11 @@ test "the directions in README.md lead to the first two ducks" {
   expect app.press(" ").contains("You bag No. 4.")
 }
 
+test "three presses of d take the trail of README.md's first duck" {
+  var by_hand = App(1), by_drift = App(1)
+  expect by_drift.press("nddd") == by_hand.press("njljljll")
+}
+
 data Secrets { wind: Point?, current: Current }
 
 // Compares the beach, and each blotted row as it is, with a mark and with a guess. Then it drifts
