@@ -89,6 +89,10 @@ For any seed, and whatever the player does:
 - A lookup works exactly on a blot, on Ferry Sands, in daylight. It takes two hours, removes that blot
   alone, and is counted once. A refused lookup changes nothing in the game.
 - `g` refuses just the rows without a blot, and changes no mark and no other row's guess.
+- `d` takes the cursor to the next tide that carried a thing in its cell, and across by that tide's
+  current, which is where the sea really took it. It steps exactly when that tide has come, its
+  current isn't blotted, and the cell is known or has a missing duck's last sighting. Otherwise the
+  cursor stays. It changes nothing in the game, and no mark, guess or followed duck.
 
 A big thing is only accepted as a clue if it was afloat inshore off the cove that's named, and is
 ashore where the true current, and none of the other three, would have left it. Which things and
@@ -99,13 +103,15 @@ for which line. They cover calls that return, so they don't rule out a panic.
 
 ## What's only tested
 - That the keys do what they say.
+- That from every cell `d` does just what a player could by hand from the screen, that the page
+  scrolls to follow it, and that it gives the right reason when it refuses.
 - That the beach shows each line and its flotsam at the right height, and that they stand out from
   every sand, by day and night, wet, dry or awash. That's tried with no colors, 16, 256 and full
   color. The 16 are tried as xterm, VGA, Tango and Solarized paint them. Other themes may differ.
 - That the notebook's rows, red bars, sightings, marks and guesses are drawn as they should be, in
-  each of those palettes, and the wording of two clues.
+  each of those palettes, and the wording of two clues. The pages of rules have the same background.
 - That the beach, its list and the notebook don't change, in a letter or a color, when the weather
-  under the blots is swapped for another.
+  under the blots is swapped for another, even after `d`.
 - That the right rows are blotted, the order of the guesses, and that a seed's sea is the same wet or
   dry.
 - That the chart, the list by the beach, the forecast, the news, each find and the closing title are

@@ -3,7 +3,7 @@
 import ./blots { Blot }
 import ./cargo { Number, Sighting }
 import ./clues
-import ./drift { Current }
+import ./drift { Current, Place, Tide, drifted }
 import ./game { Direction, Game, LookupRefusal }
 import ./island { Cove, Point, faces }
 import ./sea { Sea }
@@ -73,11 +73,51 @@ pub fn is_threat(tide: Size, cursor: Cell) -> Bool {
 }
 
 pub fn first_threat(cursor: Cell, sea: Sea) -> Size? {
+  claim if result is some(tide) {
+    tide > cursor.tide and height_of(tide) >= height_of(cursor.tide)
+  }
+
+  claim every tide in cursor.tide + 1..(result else row_count(sea)) {
+    height_of(tide) < height_of(cursor.tide)
+  }
+
   for tide in cursor.tide..row_count(sea) {
     if is_threat(tide, cursor) { return tide }
   }
 
   none
+}
+
+// Whether the page shows a sighting here. It only has the last one of each missing duck.
+fn Cell.has_sighting(self, sea: Sea) -> Bool {
+  claim result == any number: Number {
+    leads(sea).get(number) is some(seen) and seen.tide == @tide and seen.cove == @cove
+  }
+
+  // A sighted duck was afloat, so that settles even an unknown cell.
+  claim if result {
+    @tide < sea.diary.size and not faces(@cove, sea.diary[@tide].wind)
+  }
+
+  prove every duck in sea.ducks {
+    leads(sea).get(duck.number) == if duck.place is :bagged { none } else { duck.last_seen }
+  }
+
+  sea.ducks.any(
+    duck => duck.place is not :bagged and duck.last_seen is some(seen) and cell_of(seen) == self
+  )
+}
+
+// Where a thing in this cell really was, just after its tide.
+spec fn place_in(cell: Cell, diary: [Tide]) -> Place {
+  tide = diary[cell.tide]
+  if faces(cell.cove, tide.wind) { :ashore(cell.cove, tide.height) } else { :afloat(cell.cove, 0) }
+}
+
+// Whether `tide` is the next to carry a thing in this cell.
+spec fn is_next_to_carry(tide: Int, cell: Cell, diary: [Tide]) -> Bool {
+  :ashore(_, height) = place_in(cell, diary) else return tide == cell.tide + 1
+  diary[tide].height >= height and every at in cell.tide + 1..tide { diary[at].height < height }
 }
 
 // Where a thing in this cell went next. This goes by what the page shows for certain, so it gives
@@ -86,9 +126,7 @@ fn Cell.next(self, game: Game) -> Cell {
   sea = game.sea
   if @tide >= sea.diary.size { fail DriftRefusal.still_to_come }
 
-  // A sighted duck was afloat, even if its cell is unknown.
-  is_sighting = leads(sea).any((_, seen) => cell_of(seen) == self)
-  is_stranded = not is_sighting and (@has_line(game) else fail DriftRefusal.unknown_cell)
+  is_stranded = not @has_sighting(sea) and (@has_line(game) else fail DriftRefusal.unknown_cell)
   tide = if is_stranded {
     first_threat(self, sea) else fail DriftRefusal.line_unreached
   } else {
@@ -154,6 +192,33 @@ pub fn Notebook.move_down(edit self, rows: Int, sea: Sea) {
 }
 
 pub fn Notebook.drift(edit self, game: Game) {
+  spec from = old @cursor
+  spec diary = game.sea.diary
+
+  // It steps just when the tide that carried the thing on has come, and no blot hides the way.
+  claim (@refusal is none)
+    == (from.tide < diary.size
+      and (from.has_line(game) is not none or from.has_sighting(game.sea))
+      and any tide in from.tide + 1..diary.size {
+        is_next_to_carry(tide, from, diary) and game.blots.get(tide) is not some(:current(_))
+      })
+
+  claim if @refusal is none {
+    from.tide < @cursor.tide < diary.size
+      and is_next_to_carry(@cursor.tide, from, diary)
+      and Int(@cursor.cove) == (Int(from.cove) + diary[@cursor.tide].current).floor_mod(8)
+  } else {
+    @cursor == from
+  }
+
+  // The player is never led astray: the sea itself took a thing from that cell to this one.
+  claim if @refusal is none {
+    drifted(place_in(from, diary), diary[..@cursor.tide + 1], from.tide + 1)
+      == place_in(@cursor, diary)
+  }
+
+  claim identical(self, Notebook { ..old self, cursor: @cursor, refusal: @refusal })
+
   @cursor = @cursor.next(game) catch reason {
     @refusal = :drift(reason)
     return
