@@ -71,8 +71,8 @@ For any tides, wind and current:
 
 For any seed, and whatever the player does:
 - A high tide comes every 12 hours 25 minutes, at the height that the tide table gives.
-- A walk takes an hour, to the next cove. A wait ends at the next high tide, or at night at dawn.
-  Meanwhile ducks, flotsam and lines change only by the tides that fall in that time.
+- A walk takes an hour, to the next cove. A wait by day ends at the next high tide, and one by night
+  ends at dawn. Meanwhile ducks, flotsam and lines change only by the tides that fall in that time.
 - Combing works exactly when there's an uncombed line at that height on the player's cove, in
   daylight, that the water hasn't covered. Where the water is between high tides is only tested.
 - It bags all of that line's ducks and no others, marks the line combed, and takes four hours. Any
@@ -81,22 +81,25 @@ For any seed, and whatever the player does:
 - The game counts as won just when every duck is in the bag.
 - The pencil works on just the tides from a missing duck's last sighting until now. It moves or rubs
   out that duck's mark alone, and when it refuses, every mark stays.
-- As each walk, wait, combing or lookup ends, a blotted wind gains the cell of the player's cove, just
-  if no later tide has been as high. No other cell changes, and every cell that's filled in is right.
-- A clue keeps its thing and its cove. Its first sighting is never rewritten, and is only noted where
-  and when the player is on a cove with that thing. That it's always noted then is only tested.
+- As each walk, wait, combing or lookup ends, the player's cove is filled in on each row with a blotted
+  wind, unless a later tide has been as high. No other cell changes, and every filled cell is right.
+- A clue always names the same big thing and cove. If it says where and when the player first saw that
+  thing, they were both there then, and that note never changes. That the note is made the first time
+  they meet is only tested.
 - After the landing no blot is added or moved, and only a lookup removes one.
 - A lookup works exactly on a blot, on Ferry Sands, in daylight. It takes two hours, removes that blot
   alone, and is counted once. A refused lookup changes nothing in the game.
 - `g` refuses just the rows without a blot, and changes no mark and no other row's guess.
-- `d` takes the cursor to the next tide that carried a thing in its cell, and across by that tide's
-  current, which is where the sea really took it. It steps exactly when that tide has come, its
-  current isn't blotted, and the cell is known or has a missing duck's last sighting. Otherwise the
-  cursor stays. It changes nothing in the game, and no mark, guess or followed duck.
+- `d` moves the cursor to where the sea really took a thing in that cell next: down to the tide that
+  carried it, and across by that tide's current. It changes nothing in the game, and no mark, guess or
+  followed duck.
+- `d` leaves the cursor where it is in just three cases: that tide hasn't come, its current is blotted,
+  or the cursor is on an unknown cell where no missing duck was last sighted.
 
-A big thing is only accepted as a clue if it was afloat inshore off the cove that's named, and is
-ashore where the true current, and none of the other three, would have left it. Which things and
-tides are tried, and so which rows are blotted, is only tested.
+A clue should be true: its thing was afloat off the cove that it names, and only the true current
+leads to where that thing lay at the landing. The check for this is proved. But setting up the wet
+diary is only tested: which rows are blotted, what is filled in at the start, and that the check is given
+the right thing and tide for each clue.
 
 The proofs stop at the game's state. None is about the screen, or about which action a key calls and
 for which line. They cover calls that return, so they don't rule out a panic.
@@ -112,8 +115,8 @@ for which line. They cover calls that return, so they don't rule out a panic.
   each of those palettes, and the wording of two clues. The pages of rules have the same background.
 - That the beach, its list and the notebook don't change, in a letter or a color, when the weather
   under the blots is swapped for another, even after `d`.
-- That the right rows are blotted, the order of the guesses, and that a seed's sea is the same wet or
-  dry.
+- That the right rows are blotted, with true clues, on 150 seeds. Also the order of the guesses, and
+  that a seed's sea is the same wet or dry.
 - That the chart, the list by the beach, the forecast, the news, each find and the closing title are
   true.
 - That a spill has one of each big thing, and that every cove is watched at times.
