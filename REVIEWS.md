@@ -40,3 +40,38 @@ NOTES.md allows each of these, but they could cost a player time.
   vain, and their counts and titles were right.
 - 2,400 random keys and resizes, from 1 by 1 to 300 columns or 100 rows, and a few keys at 400 by 120.
 - The colors of the rules and the notebook with none, 16 and 256. Bad seeds, and no terminal.
+
+## 2027-01-08, at 63b848b
+No new bug. The bug above is still there, with the same keys. This review looked at the terminal, the
+beach, long games, and playing the wet diary without a lookup. Keys are for the built game at 80 by 24.
+
+### For the owner to decide
+None of these loses a duck or takes the cursor to a wrong cell.
+1. **A mark hides another duck's sighting on a blotted row, and `d` still goes by that sighting.** On
+   seed 1, press `n` ↓ ← Space, which pencils No. 1 in on No. 7's sighting. The cell now shows `░1?`,
+   and after `g` it shows `~1?`, a guessed line. `d` then goes down one row, as for a thing afloat. The
+   step is right, but the page no longer shows why. NOTES.md says that `d` refuses from an unknown cell
+   "unless the page shows a sighting there", but also that marks make no difference to it.
+2. **`d`'s reason can go before the cursor moves.** On seed 1, press `n` ↓ `d`, which refuses, and then
+   `g`. The cursor is where it was, and the reason has gone. TICKET.md and NOTES.md say that it stays
+   until the cursor next moves. That seems harmless, so it may be NOTES.md that should change.
+3. **The last page can cut a long seed short.** With `--seed 1736370000123456789`, finish with 12 or more
+   lines combed in vain. It says "This was seed 173637000012345…". A wider terminal shows it all, and
+   the seeds that the game chooses are short enough.
+4. **The rules never name the island on their first page.** They open with "lost at sea nine days
+   before you came. They hide in the lines of debris that the tides leave on its beaches", where "its"
+   has nothing to refer to.
+
+### What else was tried, with nothing found
+- Rule 9, on 600 random seeds: a walk round on landing, half of them each way, and then every blot
+  worked out from the screen alone. Each had just one answer, which matched the same seed's dry diary.
+- Sixteen whole wet games played that way, at 80 by 130. None needed a lookup or combed in vain, and
+  each find held just the ducks that were traced to it. Three more were finished by combing blindly.
+- Up to 220 random keys on the beach on each of 12 seeds, at four sizes from 80 by 24 to 200 by 60. The
+  lines, where the big things went, the footer's height and "awash", the forecast and each tide's
+  announced height and wind were compared with a separate model.
+- 250 random keys typed one at a time and sent all at once, on 12 seeds. Both ended in the same state.
+- Ctrl-Z and `fg` in tmux, Ctrl-L, four signals, closing the terminal, and a pipe in or out. Also a
+  paste, control and function keys, bytes that aren't UTF-8, and keys while the terminal is too small.
+- 3,000 waits, to day 1105, which took about a second and 3 MB. From day 1000 the notebook's time
+  touches the height beside it. At 500 by 150, a key takes about 10 ms.
