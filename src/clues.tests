@@ -1,5 +1,12 @@
+import ./app { App }
+import ./calendar
 import ./game { Game }
-import ./players { Move, make }
+import ./players { Move, deduce_currents, make }
+import ./screens { frame_after, on_the_beach }
+
+const fri_5 = 9
+const wed_10 = 18
+const moved = "It moved after you landed, so trace it to then. More than one current may fit."
 
 fn clues_of(game: Game) -> List<(Int, Clue)> {
   game.blots.filter_map((tide, blot) => if blot is :current(clue) {
@@ -34,4 +41,50 @@ test "a clue's thing is noted where and when it's first seen, even if a tide has
       == landing.map(((tide, clue)) => (tide, Clue { ..clue, first_seen: seen.get(clue.kind) }))
     make(edit game, move)
   }
+}
+
+// Opens the notebook at this tide, reads the lines of its clue from the screen, and closes it.
+fn App.read_clue(edit self, tide: Size) -> List<Text> {
+  lines = frame_after(edit self, "n" + "k".repeat(@game.next_tide()) + "j".repeat(tide))
+    .text()
+    .lines()
+    .map(line => Text(line.trim()))
+  _ = frame_after(edit self, "n")
+  expect lines.any(line => line.starts_with("›{calendar.date(745 * tide)} "))
+  top = lines.find_where(line => line.starts_with("Clue:")) else panic("there's no clue")
+  lines[top..lines.size - 3]
+}
+
+fn after_keys(seed: Int, keys: Str) -> App {
+  var app = on_the_beach(seed)
+  _ = frame_after(edit app, keys)
+  app
+}
+
+// Returns the currents that take a clue's thing to where it was first seen, by this time.
+fn currents_that_fit(game: Game, tide: Size, time: Time) -> List<Current> {
+  some(:current(clue)) = game.blots.get(tide) else panic("there's no clue")
+  seen = clue.first_seen else panic("it hasn't been seen")
+  deduce_currents(tide, clue.off, seen.spot, game.sea.diary[..time / 745 + 1])
+}
+
+test "a clue says if its thing had moved since the landing, and then it's traced to that time" {
+  var app = after_keys(46, "wwwwwllllllll")
+  expect app.read_clue(wed_10)[1..]
+    == ["You first saw it on E at 3.1 m, on Thu 11 at 08:20.", moved]
+  expect currents_that_fit(app.game, wed_10, 745 * 20) == [2]
+  expect app.read_clue(fri_5)[1..] == ["You first saw it on NW at 3.6 m, on Fri 12 at 14:10."]
+}
+
+test "a move after the thing was first seen doesn't change its clue" {
+  var app = after_keys(46, "llllllllwwwww")
+  expect app.read_clue(wed_10)[1..] == ["You first saw it on SE at 3.1 m, on Wed 10 at 09:00."]
+  expect not app.game.sea.flotsam.has(Flotsam { kind: :barrel, place: :ashore(:south_east, 31) })
+}
+
+test "a late clue may fit more than one current, and still says that it moved weeks later" {
+  var app = after_keys(18, "wwwwwllllllll" + "w".repeat(each(0, 40)))
+  expect app.read_clue(wed_10)[1..]
+    == ["You first saw it on SE at 3.3 m, on Fri 12 at 10:10.", moved]
+  expect currents_that_fit(app.game, wed_10, 745 * 22) == [1, 2]
 }
