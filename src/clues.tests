@@ -88,3 +88,46 @@ test "a late clue may fit more than one current, and still says that it moved we
     == ["You first saw it on SE at 3.3 m, on Fri 12 at 10:10.", moved]
   expect currents_that_fit(app.game, wed_10, 745 * 22) == [1, 2]
 }
+
+// For each thing on this cove that hasn't been seen before, notes when its line was left.
+fn note_lines(edit left_at: Map<Kind, Time>, game: Game) {
+  for height in game.line_heights() {
+    line = game.line_at(height) else panic("it was listed")
+    for kind in game.flotsam_at(height) { _ = left_at.get_or_insert(kind, 745 * line.tide) }
+  }
+}
+
+// Plays, walks round, and then traces each clue as its words say: to the landing, or to the time
+// when its thing was first seen.
+fn expect_clues_to_fit(seed: Int, moves: [Move]) {
+  var app = on_the_beach(seed)
+  landing = app.game.now
+  var left_at = Map<Kind, Time>()
+  note_lines(edit left_at, app.game)
+  for move in moves + List.filled(8, Move.right) {
+    make(edit app.game, move)
+    note_lines(edit left_at, app.game)
+  }
+
+  for (tide, clue) in clues_of(app.game) {
+    says_moved = app.read_clue(tide).has(moved)
+    if clue.first_seen is some(seen) {
+      fitting = currents_that_fit(app.game, tide, if says_moved { seen.time } else { landing })
+      expect fitting.has(app.game.sea.diary[tide].current) and (says_moved or fitting.size == 1)
+    }
+
+    expect says_moved == (left_at.get(clue.kind) is some(time) and time > landing)
+  }
+}
+
+test "a clue that's traced as it says always fits the true current" (
+  seed: Int,
+  waits: u8,
+  moves: List<Move>,
+) {
+  expect_clues_to_fit(seed, List.filled(waits % 32, Move.wait) + moves)
+}
+
+test "that holds for a player who first waits for a few tides" {
+  expect_clues_to_fit(each(0..40), List.filled(each(1, 2, 5, 12), Move.wait))
+}
