@@ -21,6 +21,7 @@
 10. A seed has the same weather, ducks and sightings, wet or dry.
 11. `d` never takes the cursor anywhere that I wouldn't reach by tracing that step correctly by hand.
 12. `d` costs nothing, and never changes a pencil mark or the duck that I follow.
+13. If I trace a clue as the game tells me to, the true current is always among those that fit.
 
 ## Other rules
 - The cargo starts miles out and circles a mile closer with each tide. It crosses the last mile only
@@ -65,7 +66,9 @@
   and height that only one of the four currents would have brought it to.
 - The earliest and the latest qualifying tide are blotted, so two, one or none. Blots never move.
 - With the cursor on a blotted current, the notebook names one clue and the cove that it was off. It
-  adds where and when I first saw that thing on a beach, even if a tide had moved it since I landed.
+  adds where and when I first saw that thing on a beach. Just if that line was left after my landing,
+  even on the spot where the thing lay before, it also says that it moved, and to trace it to then.
+  A move after I've seen it changes nothing.
 - I see a cove on landing, and as each walk, wait, combing or lookup ends. So a tide that falls during
   a walk comes first, and what a tide strands beside me is seen when I've finished.
 - `g` steps a wind through N, NE and on to NW, calm and no guess, and a current through ←, ·, →, →→

@@ -75,6 +75,12 @@ pub spec fn drifted(place: Place, diary: [Tide], first: Int) -> Place {
     result == place
   }
 
+  // Nothing comes to lie above the highest of those tides.
+  claim if result is :ashore(_, height)
+      and every at in max(first, 0)..diary.size { diary[at].height < height } {
+    result == place
+  }
+
   claim (result is :bagged) == (place is :bagged)
 
   if diary.size <= max(first, 0) { return place }

@@ -3,6 +3,7 @@ import random
 import ./blots { Blot, are_true, are_visited }
 import ./calendar { Time, day, hour }
 import ./cargo { Number, full_set }
+import ./clues { Glimpse }
 import ./drift { Height, Place, drifted }
 import ./flotsam { Flotsam, Kind }
 import ./island { Cove, Point }
@@ -155,6 +156,25 @@ pub fn Game.line_heights(self) -> List<Height> {
 
 pub fn Game.flotsam_at(self, height: Height) -> List<Kind> {
   flotsam.kinds_at(:ashore(@cove, height), @sea.flotsam)
+}
+
+// Whether the line in which this thing was seen had been left after the landing. A line goes at the
+// next tide that's as high, so any such tide since the landing means that it had.
+pub fn Game.had_moved(self, seen: Glimpse) -> Bool {
+  require arrival <= seen.time <= @now
+
+  spec until_seen = @sea.diary[..tide_table.latest(seen.time) + 1]
+  spec there = Place.ashore(seen.spot.cove, seen.spot.height)
+
+  // If it hadn't, then whatever was seen there lay just there at the landing too.
+  claim every at_landing: Place {
+    if not result and drifted(at_landing, until_seen, tide_table.latest(arrival) + 1) == there {
+      at_landing == there
+    }
+  }
+
+  tides_between = @sea.diary[tide_table.latest(arrival) + 1..tide_table.latest(seen.time) + 1]
+  tides_between.any(tide => tide.reaches(seen.spot.height))
 }
 
 pub fn Game.refusal(self, height: Height) -> Refusal? {

@@ -113,7 +113,12 @@ pub fn clue(tide: Size, game: Game) -> List<Text> {
   seen = given.first_seen else return [start, "You haven't come across it on a beach yet."]
   place = "on {seen.spot.cove.letters} at {metres(seen.spot.height)}"
   time = "on {calendar.date(seen.time)} at {calendar.clock(seen.time)}"
-  [start, "You first saw it {place}, {time}."]
+  var lines: List<Text> = [start, "You first saw it {place}, {time}."]
+  if game.had_moved(seen) {
+    lines.push("It moved after you landed, so trace it to then. More than one current may fit.")
+  }
+
+  lines
 }
 
 // A lookup counts as much as a line combed in vain.
