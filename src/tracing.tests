@@ -156,13 +156,13 @@ test "d refuses an unknown cell, whatever is guessed or pencilled in, until its 
   expect app.drift() == "NW on Sun 7 17:25"
 }
 
-test "d goes on from a sighting on an unknown cell, while the page shows it" {
+test "d goes on from a sighting on a blotted row, even once its duck is bagged" {
   var app = on_the_beach()
   expect app.go_to("Sat 6 04:10", :west).cursor_cell() == "10"
   expect app.drift() == "NW on Sat 6 16:35"
   expect app.press("n ").contains("You bag No. 10")
-  expect app.go_to("Sat 6 04:10", :west).cursor_cell() == "░░░"
-  expect app.refuses("The wind is blotted, so you can't be sure")
+  expect app.go_to("Sat 6 04:10", :west).cursor_cell() == "·"
+  expect app.drift() == "NW on Sat 6 16:35"
 }
 
 test "d refuses to go by a blotted current, whatever is guessed, until it's looked up" {

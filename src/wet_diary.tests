@@ -66,6 +66,27 @@ test "a mark on an unknown cell is listed as a line, until the cove is visited" 
   expect app.press(walk).contains(" 1 {afterward}")
 }
 
+test "a sighting on a blotted row says that there's no line, under a mark or a guess too" {
+  is_dry = each(false, true)
+  var app = on_the_beach(1, is_dry)
+  expect app.go_to(sat, :north).cursor_cell() == "7"
+  expect app.press("").contains("No wind blew onto Lantern Cove, so anything off it stayed afloat.")
+  expect app.press(" n").contains(" 1 afloat?") and app.go_to(sat).cursor_cell() == "1?"
+  if not is_dry {
+    _ = app.press("g")
+    expect app.cursor_row().summary() == "N? | 1? ~~? · ·? ·? ·? 10 ~~?"
+  }
+}
+
+test "a sighting's cell stays filled in once its duck is seen again, and no other cell is" {
+  var app = on_the_beach()
+  expect app.go_to(mon, :south_west).cursor_cell() == "░░░"  // No. 11 came inshore here unshown.
+  expect app.press("nwwwww").contains("No. 3 sighted!")
+  expect app.go_to(sun, :north).summary() == "▒▒▒▒ | · ░░░ · ░░░ ░░░ ░░░ ░░░ ░░░"
+  _ = app.press("d")
+  expect app.cursor_row().when == "Sun 7 17:25" and app.cursor_row().bracketed == :north_east
+}
+
 test "a line that's swept before its cove is visited leaves its cell unknown" {
   (waits, clock, third) = each((5, "09:10", "░░░"), (4, "06:00", "≈≈≈"))
   var app = on_the_beach()
