@@ -22,6 +22,11 @@ spec fn is_true(blot: Blot, tide: Tide) -> Bool {
   every cove, was_line in seen { was_line == faces(cove, tide.wind) }
 }
 
+// Whether this tide's wind is blotted, and this cove's cell hasn't been filled in.
+pub spec fn is_unknown(blots: Map<Size, Blot>, tide: Size, cove: Cove) -> Bool {
+  blots.get(tide) is some(:wind(seen)) and not seen.has(cove)
+}
+
 // Whether `blot` is `earlier` with just what a player on this cove can add to it.
 spec fn is_visited(
   blot: Blot,

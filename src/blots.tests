@@ -1,6 +1,7 @@
 import ./calendar
 import ./game { Game }
 import ./island { Point }
+import ./notebook
 import ./players { Move, make }
 import ./tide_table
 
@@ -36,15 +37,17 @@ test "a tide that falls during a walk takes the next cove's line before it's see
   expect cells_of(game, :west) == [false, false, none]
 }
 
-test "a cell is known just if its cove was visited in time, and then it's true" (
+test "a cell is known just if its cove was visited in time or it has shown a sighting, and it's true" (
   seed: Int,
   moves: List<Move>,
 ) {
   var game = Game(seed)
   var visits: List<(Cove, Int)> = [(game.cove, game.now)]
+  var shown = notebook.leads(game.sea).values()
   for move in moves {
     make(edit game, move)
     visits.push((game.cove, game.now))
+    shown += notebook.leads(game.sea).values()
   }
 
   for at, tide in [10, 12, 14] {
@@ -52,8 +55,9 @@ test "a cell is known just if its cove was visited in time, and then it's true" 
     while tide_table.height_of(sweeper) < tide_table.height_of(tide) { sweeper += 1 }
     for cove in Point.all {
       was_seen = visits.any(((visited, time)) => visited == cove and time < 745 * sweeper)
+      was_shown = shown.any(seen => seen.tide == tide and seen.cove == cove)
       truth = faces(cove, game.sea.diary[tide].wind)
-      expect cells_of(game, cove)[at] == if was_seen { truth } else { none }
+      expect cells_of(game, cove)[at] == if was_seen or was_shown { truth } else { none }
     }
   }
 }

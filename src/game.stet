@@ -1,6 +1,6 @@
 // The beachcomber: where they are, what time it is, and what they can do about it.
 import random
-import ./blots { Blot, are_true, are_visited }
+import ./blots { Blot, are_true, are_visited, is_unknown }
 import ./calendar { Time, day, hour }
 import ./cargo { Number, full_set }
 import ./clues { Glimpse }
@@ -62,6 +62,18 @@ pub type Game {
   claim are_true(@blots, @sea.diary)
   claim every method except [look_up] {
     every tide: Size { @blots.has(tide) == (old @blots).has(tide) }
+  }
+
+  // No sighting is on an unknown cell, and a cell that's known never becomes unknown again.
+  claim every duck in @sea.ducks {
+    if duck.last_seen is some(seen) { not is_unknown(@blots, seen.tide, seen.cove) }
+  }
+  claim every method {
+    every tide: Size {
+      every cove: Cove {
+        if is_unknown(@blots, tide, cove) { is_unknown(old @blots, tide, cove) }
+      }
+    }
   }
 
 pub fn Game.new(seed: Int, is_dry: Bool = false) -> Game {
