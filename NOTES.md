@@ -22,6 +22,7 @@
 11. `d` never takes the cursor anywhere that I wouldn't reach by tracing that step correctly by hand.
 12. `d` costs nothing, and never changes a pencil mark or the duck that I follow.
 13. If I trace a clue as the game tells me to, the true current is always among those that fit.
+14. A cell that the notebook has once shown me to have no line never becomes unknown again.
 
 ## Other rules
 - The cargo starts miles out and circles a mile closer with each tide. It crosses the last mile only
@@ -57,9 +58,11 @@
 
 ### The wet diary
 - The wind is blotted for the morning tides of Sat 6, Sun 7 and Mon 8. Being on a cove, by day or
-  night, fills in its cell for good, if no later tide has yet been as high. Nothing else is deduced,
-  so the wind stays blotted even when all eight cells are known. A cell with a sighting is unknown too,
-  until I visit.
+  night, fills in its cell for good, if no later tide has yet been as high.
+- A sighting that the notebook has on one of those rows when I land fills in that one cell as having
+  no line, even once the duck is seen again or bagged. One that a later sighting had already replaced
+  fills in nothing. Nothing else is deduced, so the wind stays blotted even when all eight cells are
+  known.
 - A tide before the landing qualifies for a blotted current if its wind isn't blotted, some duck was
   afloat or lifted at it after its last sighting as of the landing, and it has a clue. A clue is a
   big thing that was afloat inshore just after the previous tide, and at the landing lies at a cove
@@ -74,14 +77,14 @@
 - `g` steps a wind through N, NE and on to NW, calm and no guess, and a current through ←, ·, →, →→
   and no guess. It takes no time and is never judged. A guessed wind fills only unknown cells.
 - An unknown cell shows as `░░░`, or with a guessed wind as `~~?` or `·?`. Under a mark those become
-  `░1?`, `~1?` and `·1?`, or `10░`, `10~` and `10·`. A sighting shows as it does on any row.
+  `░1?`, `~1?` and `·1?`, or `10░`, `10~` and `10·`.
 - The list by the beach treats a mark on an unknown cell as if a line had been left there, whatever
   the truth or my guess. So it says "swept!" once a later tide has been as high.
 - A lookup has to start on Ferry Sands between 06:00 and 20:00, on a blotted row. It takes two hours,
   restores the whole row and replaces my guess. A tide in those hours is announced on the beach.
 - `g` and `a` say why they refuse, and a refusal costs nothing.
-- `d` refuses from an unknown cell, unless the page shows a sighting there, and when the row that it
-  would reach has a blotted current. Guesses and pencil marks make no difference to it.
+- `d` refuses from an unknown cell, and when the row that it would reach has a blotted current.
+  Guesses and pencil marks make no difference to it.
 - The key bar lists `d` on every row. On a blotted row it lists `g` and `a` in place of `s`, which
   still works.
 - `--dry` has no second page of rules, and its last page doesn't count lookups.

@@ -34,9 +34,11 @@ At each high tide, in this order:
 | q | quit | close it |
 
 Three winds and up to two currents are blotted, and show as `▒▒`. Being on a cove fills in its unknown
-cells, `░░░`, until a later tide is as high. A blotted current has a clue, which shows while the cursor
-is on its row. Guesses are free, and never judged. A lookup counts toward your title like a line
-combed in vain. If you walk round the island on landing, you can work out every blot without one.
+cells, `░░░`, until a later tide is as high. A sighting fills in its own cell, since the duck was afloat.
+A blotted current has a clue, which shows while the cursor is on its row. Guesses are free, and never
+judged. A lookup counts toward your title like a line combed in vain.
+
+If you walk round the island on landing, you can work out every blot without a lookup.
 A clue that you find late may not settle its blot. If a tide has moved its thing since you landed, the
 clue says so. Trace it to when you first saw it, and more than one current may fit.
 `d` goes only by what you know for certain. It won't step from `░░░` or by a blotted current, even
@@ -85,6 +87,7 @@ For any seed, and whatever the player does:
   out that duck's mark alone, and when it refuses, every mark stays.
 - As each walk, wait, combing or lookup ends, the player's cove is filled in on each row with a blotted
   wind, unless a later tide has been as high. No other cell changes, and every filled cell is right.
+- No duck's last sighting is on an unknown cell, and a cell that's known never becomes unknown again.
 - A clue always names the same big thing and cove. If it says where and when the player first saw that
   thing, they were both there then, and that note never changes. That the note is made the first time
   they meet is only tested.
@@ -98,7 +101,7 @@ For any seed, and whatever the player does:
   carried it, and across by that tide's current. It changes nothing in the game, and no mark, guess or
   followed duck.
 - `d` leaves the cursor where it is in just three cases: that tide hasn't come, its current is blotted,
-  or the cursor is on an unknown cell where no missing duck was last sighted.
+  or the cursor is on an unknown cell.
 
 A clue should be true: its thing was afloat off the cove that it names, and only the true current
 leads to where that thing lay at the landing. The check for this is proved. But setting up the wet

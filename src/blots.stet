@@ -1,5 +1,6 @@
 // What the water has taken from the diary, and what the player has recovered from the beaches.
 import ./calendar { Time }
+import ./cargo { Duck }
 import ./clues { Clue }
 import ./drift { Tide }
 import ./flotsam { Flotsam }
@@ -9,7 +10,8 @@ import ./sea { Sea, Spot, is_unreached }
 // These are the morning tides of Sat 6, Sun 7 and Mon 8.
 const blotted_winds: [Size; 3] = [10, 12, 14]
 
-// A blotted wind comes with the coves that have been seen in time, and whether each had its line.
+// A blotted wind comes with the coves that a visit or a sighting has settled, and whether each had
+// its line.
 pub type Blot = wind(Map<Cove, Bool>) | current(Clue)
 
 // Whether each blot is on a tide that has come, and each cell that's been filled in is right.
@@ -63,12 +65,44 @@ pub spec fn are_visited(
   }
 }
 
+spec fn are_sighted(cells: Map<Cove, Bool>, number: Size, ducks: [Duck]) -> Bool {
+  every cove: Cove {
+    is_sighted = any duck in ducks {
+      duck.last_seen is some(seen) and seen.tide == number and seen.cove == cove
+    }
+
+    cells.get(cove) == if is_sighted { some(false) } else { none }
+  }
+}
+
+// A duck that was seen afloat shows that its tide left no line on that cove. Sightings after the
+// landing are on later rows, so they have nothing to fill in.
+fn sighted_cells(number: Size, ducks: [Duck]) -> Map<Cove, Bool> {
+  claim are_sighted(result, number, ducks)
+
+  var cells = Map<Cove, Bool>()
+  for duck in ducks {
+    if duck.last_seen is some(seen) and seen.tide == number { cells[seen.cove] = false }
+  }
+
+  cells
+}
+
 // Returns the blots of a wet diary, by tide. `spilled` is the flotsam before the first tide.
 pub fn at_landing(sea: Sea, spilled: [Flotsam]) -> Map<Size, Blot> {
   require blotted_winds.all(tide => tide < sea.diary.size)
   claim are_true(result, sea.diary)
 
-  var blots = Map.of(blotted_winds, tide => (tide, Blot.wind(Map())))
+  // The cells that are filled in are just those with a duck's last sighting.
+  claim every duck in sea.ducks {
+    if duck.last_seen is some(seen) { not is_unknown(result, seen.tide, seen.cove) }
+  }
+
+  claim every number, blot in result {
+    if blot is :wind(cells) { are_sighted(cells, number, sea.ducks) }
+  }
+
+  var blots = Map.of(blotted_winds, tide => (tide, Blot.wind(sighted_cells(tide, sea.ducks))))
   var qualifying = List<(Size, Clue)>()
   for number in 0..sea.diary.size {
     if not blots.has(number) and clues.find(number, sea, spilled) is some(clue) {

@@ -50,7 +50,7 @@ pub fn row_count(sea: Sea) -> Size { sea.diary.size + tides_ahead }
 // Whether the tide in this cell left a line, or none if the player can't tell. Pages ask this, and
 // not the diary's wind, so that they give no blot away.
 pub fn Cell.has_line(self, game: Game) -> Bool? {
-  // The answer is true, and a blotted wind gives one just for the coves that have been seen.
+  // The answer is true, and a blotted wind gives one just for the cells that are filled in.
   claim if result is some(answer) { answer == faces(@cove, game.sea.diary[@tide].wind) }
   claim (result is none)
     == (@tide >= game.sea.diary.size
@@ -88,26 +88,6 @@ pub fn first_threat(cursor: Cell, sea: Sea) -> Size? {
   none
 }
 
-// Whether the page shows a sighting here. It only has the last one of each missing duck.
-fn Cell.has_sighting(self, sea: Sea) -> Bool {
-  claim result == any number: Number {
-    leads(sea).get(number) is some(seen) and seen.tide == @tide and seen.cove == @cove
-  }
-
-  // A sighted duck was afloat, so that settles even an unknown cell.
-  claim if result {
-    @tide < sea.diary.size and not faces(@cove, sea.diary[@tide].wind)
-  }
-
-  prove every duck in sea.ducks {
-    leads(sea).get(duck.number) == if duck.place is :bagged { none } else { duck.last_seen }
-  }
-
-  sea.ducks.any(
-    duck => duck.place is not :bagged and duck.last_seen is some(seen) and cell_of(seen) == self
-  )
-}
-
 // Where a thing in this cell really was, just after its tide.
 spec fn place_in(cell: Cell, diary: [Tide]) -> Place {
   tide = diary[cell.tide]
@@ -126,7 +106,7 @@ fn Cell.next(self, game: Game) -> Cell {
   sea = game.sea
   if @tide >= sea.diary.size { fail DriftRefusal.still_to_come }
 
-  is_stranded = not @has_sighting(sea) and (@has_line(game) else fail DriftRefusal.unknown_cell)
+  is_stranded = @has_line(game) else fail DriftRefusal.unknown_cell
   tide = if is_stranded {
     first_threat(self, sea) else fail DriftRefusal.line_unreached
   } else {
@@ -198,7 +178,7 @@ pub fn Notebook.drift(edit self, game: Game) {
   // It steps just when the tide that carried the thing on has come, and no blot hides the way.
   claim (@refusal is none)
     == (from.tide < diary.size
-      and (from.has_line(game) is not none or from.has_sighting(game.sea))
+      and from.has_line(game) is not none
       and any tide in from.tide + 1..diary.size {
         is_next_to_carry(tide, from, diary) and game.blots.get(tide) is not some(:current(_))
       })
