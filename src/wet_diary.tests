@@ -220,6 +220,36 @@ test "a lookup that starts by day finishes after dusk, and its tide is announced
   expect app.press("n").contains("You read the harbor log. High tide: 3.0 m")
 }
 
+const log_and_tide = "You read the harbor log. High tide: 3.3 m, wind NE. No. 3 sighted!"
+
+// The tide of 09:10 falls during the second lookup.
+fn after_two_lookups() -> App {
+  var app = on_the_beach()
+  expect app.press("wwww").contains("Fri 12, 06:00")
+  for when in [sat, sun] {
+    _ = app.go_to(when)
+    _ = app.press("a")
+  }
+
+  app
+}
+
+test "a tide is still announced after another lookup, or a look at the rules" {
+  var app = after_two_lookups()
+  _ = app.press(each("", "?n"))
+  _ = app.go_to(mon)
+  screen = app.press("an")
+  expect screen.contains("Fri 12, 12:00") and screen.lines()[22].trim() == log_and_tide
+}
+
+test "once the beach has announced a tide, a later lookup doesn't repeat it" {
+  var app = after_two_lookups()
+  screen = app.press("n")
+  expect screen.contains("Fri 12, 10:00") and screen.lines()[22].trim() == log_and_tide
+  _ = app.go_to(mon)
+  expect app.press("an").lines()[22].trim() == "You read the harbor log."
+}
+
 test "in a dry game g and a refuse on every row" {
   var app = on_the_beach(is_dry: true)
   _ = app.press("n" + "k".repeat(20))
