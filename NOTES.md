@@ -81,7 +81,8 @@
 - The list by the beach treats a mark on an unknown cell as if a line had been left there, whatever
   the truth or my guess. So it says "swept!" once a later tide has been as high.
 - A lookup has to start on Ferry Sands between 06:00 and 20:00, on a blotted row. It takes two hours,
-  restores the whole row and replaces my guess. A tide in those hours is announced on the beach.
+  restores the whole row and replaces my guess. A tide in those hours is announced when I next see the
+  beach, however many lookups come in between. A later lookup doesn't repeat it.
 - `g` and `a` say why they refuse, and a refusal costs nothing.
 - `d` refuses from an unknown cell, and when the row that it would reach has a blotted current.
   Guesses and pencil marks make no difference to it.

@@ -128,6 +128,7 @@ for which line. They cover calls that return, so they don't rule out a panic.
   that a seed's sea is the same wet or dry.
 - That the chart, the list by the beach, the forecast, the news, each find and the closing title are
   true.
+- That each tide is announced once, when the beach is next seen, even after several lookups.
 - That a spill has one of each big thing, and that every cove is watched at times.
 - The tide table's heights, and the water's level between high tides.
 - That a player who sees only the screen, and follows the rules, gets the full set without

@@ -16,6 +16,9 @@ pub data App {
   standing: Height = highest,
   // What came of the last action. It may speak of "this line", so a step clears it.
   news: Text = "",
+  // Whether a tide has come since the beach was last shown. All five lookups together take less
+  // time than a tide, so there's never more than one to announce.
+  has_unseen_tide: Bool = false,
   beat: Size = 0,
   palette: ColorSupport = :true_color,
 }
@@ -52,7 +55,8 @@ pub fn App.step_down(edit self) {
 // Time has passed. `coming` is the tide that was next before it did.
 fn App.look_around(edit self, coming: Size, news: Str) {
   @news = news
-  if @game.next_tide() > coming { @news = "{news} {words.latest_tide(@game.sea)}".trim() }
+  if @game.next_tide() > coming { @has_unseen_tide = true }
+  if @has_unseen_tide { @news = "{news} {words.latest_tide(@game.sea)}".trim() }
   @step_to_nearest(_ => true)
   if @game.line_at(@standing) is none { @standing = highest }
 }

@@ -101,6 +101,8 @@ fn scene(app: App) {
 }
 
 fn show_beach(edit app: App) {
+  // This is the only page that shows the news.
+  app.has_unseen_tide = false
   scene(app)
   footer(words.underfoot(app.game, app.standing), app.news, [
     ("←→", "walk 1h"),
