@@ -7,7 +7,7 @@ import ./paint { Rgb, deep, duck_yellow, foam, ink, paper, rgb, shallows }
 
 const rules = """
   Twelve numbered bath ducks were lost at sea nine days before you came.
-  They hide in the lines of debris that the tides leave on its beaches.
+  They hide in lines of debris that tides leave on the island's beaches.
 
   At each high tide, in this order:
     1. The water LIFTS every line that's at its height or lower.
