@@ -231,3 +231,23 @@ test "in 16 colors the page is white, with no gray or cyan, and yellow only for 
     expect glyph.is_visible() and glyph.style.color is :black | :blue | :red | :numbered(15)
   }
 }
+
+test "from day 100 a row has no weekday, and its time stays in line" {
+  var app = on_the_beach(is_dry: true)
+  for _ in 0..246 { app.wait() }
+  app.open_notebook()
+  app.notebook.cursor.tide = app.game.sea.diary.size - 1
+  screen = frame_after(edit app, "").text()
+  lines = screen.lines()
+  at = lines.find_where(line => line.starts_with("›")) else panic("there's no cursor")
+  expect lines[0].contains("Tue 100, 08:00")
+  expect lines[at - 1].starts_with(" Mon 99 19:35  ") and lines[at].starts_with("›100    08:00  ")
+}
+
+test "on day 1000 the time is clear of the height" {
+  var app = on_the_beach(is_dry: true)
+  while calendar.day_number(app.game.now) < 1000 { app.wait() }
+  app.open_notebook()
+  app.notebook.cursor.tide = 1931
+  expect frame_after(edit app, "").text().contains("›1000   00:35  3.2 m")
+}
