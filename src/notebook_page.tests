@@ -251,3 +251,17 @@ test "on day 1000 the time is clear of the height" {
   app.notebook.cursor.tide = 1931
   expect frame_after(edit app, "").text().contains("›1000   00:35  3.2 m")
 }
+
+// The row has room for six digits, and it would take over two million waits to need more.
+type Day = Int where 1 <= it < 1_000_000
+
+test "on any day, a row's time and height are in the same columns" (day: Day) {
+  tide = (each(day, day % 200 + 1) * 24 * 60 - 1) / 745
+  time = 745 * tide
+  var frame = Frame.new((80, 1))
+  draw_row(edit frame, 0, tide, Notebook {}, Game(1), inks_for(:no_color))
+  row = frame.text()
+  date = if time < 99 * 24 * 60 { calendar.date(time) } else { "{time / (24 * 60) + 1}" }
+  expect row[..8].trim() == date and row[7..15] == " {calendar.clock(time)}  "
+  expect row[15..20] == tide_table.metres(height_of(tide))
+}
