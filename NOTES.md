@@ -39,6 +39,8 @@
   The notebook and the pages of rules are black and blue on white.
 - Every duck is sighted as it comes inshore. At each tide one cove, chosen at random, is watched too,
   and ducks afloat there are sighted again. The notebook keeps only a duck's last sighting.
+- From day 100 the notebook's rows have no weekday, so that their times stay in line. Other dates
+  keep theirs.
 - If the first red bar is below the notebook's page, the top right corner gives its date and time.
 - `d` takes the cursor down one row from a cell with no line or with a sighting, and from a line to
   the first red bar. Then it goes across by that row's current. It refuses if that tide hasn't come.

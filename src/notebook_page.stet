@@ -1,7 +1,7 @@
 // Draws the tide table and the weather diary side by side, with a grid for tracing ducks.
 import colors { ColorSupport }
 import extra/tui { Frame }
-import ./calendar
+import ./calendar { Time }
 import ./cargo { Number }
 import ./drift { Current, lowest }
 import ./game { Game }
@@ -101,12 +101,18 @@ fn guess_or(smudge: Str, guess: Guess?) -> Text {
   }
 }
 
+// From day 100 there's no room for the weekday.
+fn row_date(time: Time) -> Text {
+  day = calendar.day_number(time)
+  if day < 100 { calendar.date(time) } else { "{day}" }
+}
+
 fn draw_row(edit frame: Frame, row: Int, tide: Size, book: Notebook, game: Game, inks: Inks) {
   sea = game.sea
   page = if tide == book.cursor.tide { inks.cursor_row } else { inks.page }
   text = if tide < sea.diary.size { ink } else { inks.faint }
   time = time_of(tide)
-  when = " {calendar.date(time).pad_end(6)} {calendar.clock(time)}"
+  when = " {row_date(time).pad_end(6)} {calendar.clock(time)}"
   frame.put(0, row, when.pad_end(frame.columns), text.on(page))
   frame.put(height_column, row, tide_table.metres(height_of(tide)), text.on(page))
 

@@ -49,6 +49,10 @@ fn is_unknown(cell: Cell, game: Game) -> Bool {
   game.blots.get(cell.tide) is some(:wind(seen)) and not seen.has(cell.cove)
 }
 
+fn date_in_row(time: Time) -> Text {
+  if time < 99 * 24 * 60 { calendar.date(time) } else { "{time / (24 * 60) + 1}" }
+}
+
 test "each row shows its own tide, and the cursor is always in sight" (visit: Visit) {
   Page { app, rows, .. } = visit.page()
   cursor = app.notebook.cursor
@@ -56,7 +60,7 @@ test "each row shows its own tide, and the cursor is always in sight" (visit: Vi
   expect rows.size + clue_rows >= 18 and rows.any(row => row.has_cursor)
   for at, row in rows {
     number = app.notebook.top_row + at
-    expect row.when == "{calendar.date(745 * number)} {calendar.clock(745 * number)}"
+    expect row.when == "{date_in_row(745 * number)} {calendar.clock(745 * number)}"
     expect row.height == "{height_of(number) / 10}.{height_of(number) % 10} m"
     expect row.bar.size == height_of(number) - 29
     expect row.has_cursor == (number == cursor.tide)
@@ -261,7 +265,6 @@ test "on any day, a row's time and height are in the same columns" (day: Day) {
   var frame = Frame.new((80, 1))
   draw_row(edit frame, 0, tide, Notebook {}, Game(1), inks_for(:no_color))
   row = frame.text()
-  date = if time < 99 * 24 * 60 { calendar.date(time) } else { "{time / (24 * 60) + 1}" }
-  expect row[..8].trim() == date and row[7..15] == " {calendar.clock(time)}  "
+  expect row[..8].trim() == date_in_row(time) and row[7..15] == " {calendar.clock(time)}  "
   expect row[15..20] == tide_table.metres(height_of(tide))
 }
