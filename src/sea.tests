@@ -110,3 +110,10 @@ pub fn rewritten(sea: Sea, number: Size, tide: Tide, here: Cove) -> Sea {
 
   other
 }
+
+// Returns a sea in which this is the duck's last sighting, whatever the diary says.
+pub fn with_sighting(sea: Sea, number: Number, seen: Sighting) -> Sea {
+  var other = copy sea
+  other.ducks[number - 1].last_seen = seen
+  other
+}

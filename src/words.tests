@@ -1,4 +1,8 @@
+import ./cargo { Sighting }
+import ./flotsam { Kind }
+import ./island { Point }
 import ./screens { frame_after, on_the_beach }
+import ./sea { with_sighting }
 
 test "a sighting after day 1000 isn't cut short" {
   var app = on_the_beach(6, is_dry: true)
@@ -6,4 +10,19 @@ test "a sighting after day 1000 isn't cut short" {
   app.notebook.following = 10
   screen = frame_after(edit app, "n").text()
   expect screen.contains("saw No. 10 off Druids' Landing on Sun 1008, beside an orange buoy.")
+}
+
+test "every report of a sighting fits between the margins of 80 columns, on any day" {
+  sea = Game(1).sea
+  first = 24 * 60 * each(0, 99, 999, 9_999, 99_999) / 745 + 1
+  for tide in first..first + witnesses.size {
+    for cove in Point.all {
+      for beside in Kind.all {
+        seen = Sighting { tide, cove, beside }
+        text = report(12, with_sighting(sea, 12, seen))
+        expect text.char_count() <= 78
+        expect text.ends_with("on {calendar.date(745 * tide)}, beside {beside.title}.")
+      }
+    }
+  }
 }
