@@ -41,6 +41,8 @@
   and ducks afloat there are sighted again. The notebook keeps only a duck's last sighting.
 - From day 100 the notebook's rows have no weekday, so that their times stay in line. Other dates
   keep theirs.
+- If a sighting's report would be too long for 80 columns, as it can be from day 1000, its witness is
+  just "Someone".
 - If the first red bar is below the notebook's page, the top right corner gives its date and time.
 - `d` takes the cursor down one row from a cell with no line or with a sighting, and from a line to
   the first red bar. Then it goes across by that row's current. It refuses if that tide hasn't come.

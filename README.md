@@ -121,7 +121,7 @@ for which line. They cover calls that return, so they don't rule out a panic.
 - That the notebook's rows, red bars, sightings, marks and guesses are drawn as they should be, in
   each of those palettes, and the wording of two clues. The pages of rules have the same background,
   and fit 80 by 24.
-- That the notebook's times stay in line, on any day of up to six digits.
+- That the notebook's times stay in line, and that a sighting's report fits, on any day of up to six digits.
 - That the beach, its list and the notebook don't change, in a letter or a color, when the weather
   under the blots is swapped for another, even after `d`.
 - That a clue says when its thing had moved, and that the true current fits a clue that's traced as

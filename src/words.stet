@@ -57,6 +57,9 @@ pub fn underfoot(game: Game, height: Height) -> Text {
   "A line of {scenery.wrack_of(line.tide).title} at {metres(height)}{things}{state}."
 }
 
+// What's left of 80 columns between the footer's margins.
+const footer_width = 78
+
 const witnesses = ["The ferryman", "A crabber", "The vicar", "A painter", "A diver"]
 
 pub fn report(following: Number?, sea: Sea) -> Text {
@@ -65,7 +68,8 @@ pub fn report(following: Number?, sea: Sea) -> Text {
   witness = witnesses[(seen.tide + Int(seen.cove)) % witnesses.size]
   date = calendar.date(tide_table.time_of(seen.tide))
   company = if seen.beside is some(kind) { ", beside {kind.title}" } else { "" }
-  "{witness} saw No. {number} off {cove_name(seen.cove)} on {date}{company}."
+  rest = " saw No. {number} off {cove_name(seen.cove)} on {date}{company}."
+  if witness.size + rest.size <= footer_width { witness + rest } else { "Someone{rest}" }
 }
 
 table notebook_refusal(reason: notebook.Refusal) -> Text {
