@@ -1,8 +1,8 @@
 # Notes
 
 ## Open questions
-- Should `d` go by my guess at a blot? Here it refuses, guess or no guess. A wrong guess would take
-  the cursor where the thing never went, and following only right guesses would judge them.
+- Does a sighting count as shown if I never opened the notebook while it was there? Here it does. The
+  notebook has it from the landing, so what's filled in doesn't depend on when I first look.
 
 ## Rules that must always hold
 1. Each numbered duck exists exactly once: afloat, ashore or in my bag. What's in my bag stays there.
@@ -46,7 +46,8 @@
 - If the first red bar is below the notebook's page, the top right corner gives its date and time.
 - `d` takes the cursor down one row from a cell with no line or with a sighting, and from a line to
   the first red bar. Then it goes across by that row's current. It refuses if that tide hasn't come.
-  The cursor then stays, and the notebook says why until it next moves.
+  The cursor then stays, and the notebook says why until it next moves. The reason may also go when I
+  guess, mark, look up or change duck.
 - A duck has at most one pencil mark, on a tide from its last sighting until now. On any other tide
   the pencil refuses, says why, and leaves the old mark.
 - A notebook cell shows ≈ wherever I know that its tide left a line, even under a mark, as in `≈1?`.
@@ -89,7 +90,7 @@
   beach, however many lookups come in between. A later lookup doesn't repeat it.
 - `g` and `a` say why they refuse, and a refusal costs nothing.
 - `d` refuses from an unknown cell, and when the row that it would reach has a blotted current.
-  Guesses and pencil marks make no difference to it.
+  It never goes by a guess, right or wrong, and pencil marks make no difference to it.
 - The key bar lists `d` on every row. On a blotted row it lists `g` and `a` in place of `s`, which
   still works.
 - `--dry` has no second page of rules, and its last page doesn't count lookups.
