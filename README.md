@@ -41,6 +41,7 @@ judged. A lookup counts toward your title like a line combed in vain.
 If you walk round the island on landing, you can work out every blot without a lookup.
 A clue that you find late may not settle its blot. If a tide has moved its thing since you landed, the
 clue says so. Trace it to when you first saw it, and more than one current may fit.
+
 `d` goes only by what you know for certain. It won't step from `░░░` or by a blotted current, even
 with a guess, so take those steps with the arrows.
 
@@ -91,8 +92,8 @@ For any seed, and whatever the player does:
 - A clue always names the same big thing and cove. If it says where and when the player first saw that
   thing, they were both there then, and that note never changes. That the note is made the first time
   they meet is only tested.
-- Unless that thing counts as having moved before it was seen, it lay on the same spot at the landing.
-  That it counts so only when its line was left after the landing is only tested.
+- Unless the game finds that the thing had moved, it was first seen just where it lay at the landing.
+  That there's no false alarm, and that the clue passes the warning on, is only tested.
 - After the landing no blot is added or moved, and only a lookup removes one.
 - A lookup works exactly on a blot, on Ferry Sands, in daylight. It takes two hours, removes that blot
   alone, and is counted once. A refused lookup changes nothing in the game.
@@ -121,7 +122,8 @@ for which line. They cover calls that return, so they don't rule out a panic.
 - That the notebook's rows, red bars, sightings, marks and guesses are drawn as they should be, in
   each of those palettes, and the wording of two clues. The pages of rules have the same background,
   and fit 80 by 24.
-- That the notebook's times stay in line, and that a sighting's report fits, on any day of up to six digits.
+- That the notebook's times stay in line, and that a sighting's report fits, on days of up to six
+  digits.
 - That the beach, its list and the notebook don't change, in a letter or a color, when the weather
   under the blots is swapped for another, even after `d`.
 - That a clue says when its thing had moved, and that the true current fits a clue that's traced as
