@@ -1,5 +1,5 @@
 // Follows the news on the beach through runs of keys.
-import ./screens { frame_after, on_the_beach }
+import ./screens { on_the_beach, press }
 import ./tide_table
 
 // Each of these starts and ends on the beach at Ferry Sands, where the harbor log is kept.
@@ -23,7 +23,7 @@ fn expect_each_tide_told_once(seed: Int, errands: [Errand]) {
       app.notebook.cursor.tide = tide
     }
 
-    news = frame_after(edit app, "{key}").text().lines()[22]
+    news = press(edit app, "{key}").lines()[22]
     if app.page is not :beach or app.game.now == last_seen { continue }
     tide = app.game.now / 745
     match tide - last_seen / 745 {

@@ -1,8 +1,9 @@
 import ./app { App }
 import ./calendar
 import ./game { Game }
+import ./notebook_reader { go_to }
 import ./players { Move, deduce_currents, make }
-import ./screens { frame_after, on_the_beach }
+import ./screens { on_the_beach, press }
 
 const fri_5 = 9
 const wed_10 = 18
@@ -45,19 +46,17 @@ test "a clue's thing is noted where and when it's first seen, even if a tide has
 
 // Opens the notebook at this tide, reads the lines of its clue from the screen, and closes it.
 fn App.read_clue(edit self, tide: Size) -> List<Text> {
-  lines = frame_after(edit self, "n" + "k".repeat(@game.next_tide()) + "j".repeat(tide))
-    .text()
-    .lines()
-    .map(line => Text(line.trim()))
-  _ = frame_after(edit self, "n")
-  expect lines.any(line => line.starts_with("›{calendar.date(745 * tide)} "))
+  when = "{calendar.date(745 * tide)} {calendar.clock(745 * tide)}"
+  expect go_to(edit self, when).when == when
+  lines = press(edit self, "").lines().map(line => Text(line.trim()))
+  _ = press(edit self, "n")
   top = lines.find_where(line => line.starts_with("Clue:")) else panic("there's no clue")
   lines[top..lines.size - 3]
 }
 
 fn after_keys(seed: Int, keys: Str) -> App {
   var app = on_the_beach(seed)
-  _ = frame_after(edit app, keys)
+  _ = press(edit app, keys)
   app
 }
 

@@ -4,7 +4,7 @@ import ./cargo { Duck, full_set }
 import ./island { cove_name, faces }
 import ./notebook_reader { Row, read_rows, red_bar_below }
 import ./players { Move }
-import ./screens { as_shown, frame_after, on_the_beach, painted, palettes, visible_text }
+import ./screens { as_shown, frame_after, on_the_beach, painted, palettes, press, visible_text }
 
 table Stroke | keys: Str {
   left       | "h"
@@ -241,7 +241,7 @@ test "from day 100 a row has no weekday, and its time stays in line" {
   for _ in 0..246 { app.wait() }
   app.open_notebook()
   app.notebook.cursor.tide = app.game.sea.diary.size - 1
-  screen = frame_after(edit app, "").text()
+  screen = press(edit app, "")
   lines = screen.lines()
   at = lines.find_where(line => line.starts_with("›")) else panic("there's no cursor")
   expect lines[0].contains("Tue 100, 08:00")
@@ -253,7 +253,7 @@ test "on day 1000 the time is clear of the height" {
   while calendar.day_number(app.game.now) < 1000 { app.wait() }
   app.open_notebook()
   app.notebook.cursor.tide = 1931
-  expect frame_after(edit app, "").text().contains("›1000   00:35  3.2 m")
+  expect press(edit app, "").contains("›1000   00:35  3.2 m")
 }
 
 // The row has room for six digits, and it would take over two million waits to need more.

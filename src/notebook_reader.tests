@@ -1,6 +1,8 @@
-// Reads the notebook from the screen, as a player does. Each column is found by its heading.
+// Reads the notebook from the screen, and finds a row by its keys, as a player does. Each column is
+// found by its heading.
+import ./app { App }
 import ./island { Cove, Point }
-import ./screens { Glyph, visible_text }
+import ./screens { Glyph, as_shown, frame_after, press, visible_text }
 
 pub data Row {
   when: Text,
@@ -61,5 +63,32 @@ fn read_row(row: [Glyph], headings: Str) -> Row {
       text_at(row, middles[Int(cove)] - 2, 1) == "["
         and text_at(row, middles[Int(cove)] + 2, 1) == "]"
     }),
+  }
+}
+
+// Returns the rows of the open notebook, on an 80 by 24 screen with no colors.
+pub fn rows_shown(edit app: App) -> List<Row> {
+  read_rows(as_shown(frame_after(edit app, ""), :no_color))
+}
+
+pub fn cursor_row(edit app: App) -> Row {
+  rows_shown(edit app).first_where(row => row.has_cursor) else panic("there's no cursor")
+}
+
+// Opens the notebook if need be, and moves the cursor to this cove on a row such as "Sat 6 04:10".
+pub fn go_to(edit app: App, when: Str, cove: Cove = :north) -> Row {
+  if app.page is not :notebook { _ = press(edit app, "n") }
+  across = (Int(cove) - Int(app.notebook.cursor.cove) + 8) % 8
+  _ = press(edit app, "k".repeat(app.notebook.cursor.tide) + "l".repeat(across))
+  loop {
+    rows = rows_shown(edit app)
+    cursor = rows.find_where(row => row.has_cursor) else panic("there's no cursor")
+    if rows[cursor..].find_where(row => row.when == when) is some(down) {
+      _ = press(edit app, "j".repeat(down))
+      return cursor_row(edit app)
+    }
+
+    if cursor == rows.size - 1 { panic("no row for {when}") }
+    _ = press(edit app, "j".repeat(rows.size - 1 - cursor))
   }
 }

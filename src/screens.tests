@@ -16,6 +16,15 @@ pub fn frame_after(edit app: App, keys: Str, size: (Int, Int) = (80, 24)) -> Fra
   session.render((edit provider) => with ui.View = edit provider { view.show(edit app) })
 }
 
+// Types these keys, and returns the screen's text.
+pub fn press(edit app: App, keys: Str, size: (Int, Int) = (80, 24)) -> Text {
+  frame_after(edit app, keys, size).text()
+}
+
+pub fn row_with(screen: Str, start: Str) -> Text {
+  screen.lines().first_where(line => line.starts_with(start)) else panic("no {start} in {screen}")
+}
+
 pub const palettes: [ColorSupport; 4] = [:no_color, :ansi16, :ansi256, :true_color]
 
 pub data Glyph { char: Char, style: Style }

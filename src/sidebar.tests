@@ -1,7 +1,7 @@
+import ./app { App }
 import ./notebook { Cell }
 import ./players { Move }
-import ./screens { as_shown, frame_after, on_the_beach, palettes, visible_text }
-import ./app { App }
+import ./screens { as_shown, frame_after, on_the_beach, palettes, press, visible_text }
 
 // What the list should say of a mark. This reads only the diary, so it can't tell if a mark is
 // right. A cell that's still unknown counts as a line.
@@ -31,7 +31,7 @@ test "the list says what the diary says of each mark, and no more" (
     if blot is :wind(_) { app.notebook.guesses[tide] = :wind(guess) }
   }
 
-  screen = frame_after(edit app, "").text()
+  screen = press(edit app, "")
   for duck in sea.ducks {
     mark = app.notebook.marks[duck.number]
     note = match duck.last_seen {

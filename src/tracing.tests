@@ -3,74 +3,57 @@ import ./app { App }
 import ./cargo { full_set }
 import ./drift { Current }
 import ./game { Game }
-import ./island { Cove, Point }
+import ./island { Point }
 import ./notebook { Cell, Guess, Notebook }
-import ./notebook_reader { Row, read_rows }
+import ./notebook_reader { Row, cursor_row, go_to, read_rows, rows_shown }
 import ./players { Move }
-import ./screens { as_shown, frame_after, on_the_beach }
+import ./screens { as_shown, frame_after, on_the_beach, press }
 
 const no_next_tide = "The next tide is still to come"
 const line_unreached = "No tide has reached this line yet"
 
-fn App.press(edit self, keys: Str) -> Text { frame_after(edit self, keys).text() }
-
-fn App.rows(edit self) -> List<Row> { read_rows(as_shown(frame_after(edit self, ""), :no_color)) }
-
-fn App.cursor_row(edit self) -> Row {
-  @rows().first_where(row => row.has_cursor) else panic("there's no cursor")
-}
-
-// Opens the notebook if need be, and puts the cursor on this row and cove.
-fn App.go_to(edit self, when: Str, cove: Cove = :north) -> Row {
-  if @page is not :notebook { @open_notebook() }
-  (@notebook.cursor.tide, @notebook.cursor.cove) = (0, cove)
-  @notebook.cursor.tide =
-    @rows().find_where(row => row.when == when) else panic("no row for {when}")
-  @cursor_row()
-}
-
 fn App.follow(edit self, number: Int) {
-  var screen = @press("n")
-  while not screen.contains("saw No. {number} ") { screen = @press("\t") }
+  var screen = press(edit self, "n")
+  while not screen.contains("saw No. {number} ") { screen = press(edit self, "\t") }
 }
 
 // Presses d, and says where the screen then shows the cursor.
 fn App.drift(edit self) -> Text {
-  _ = @press("d")
-  row = @cursor_row()
+  _ = press(edit self, "d")
+  row = cursor_row(edit self)
   cove = row.bracketed else panic("no cell is bracketed")
   "{cove.letters} on {row.when}"
 }
 
 // Presses d, and says whether it gave this reason and left the page as it was.
 fn App.refuses(edit self, reason: Str) -> Bool {
-  before = @rows()
-  @press("d").contains(reason) and @rows() == before
+  before = rows_shown(edit self)
+  press(edit self, "d").contains(reason) and rows_shown(edit self) == before
 }
 
 test "d goes down a row and round from NW to N, but not to or from a tide that's still to come" {
   var app = on_the_beach()
   app.follow(11)
   expect app.drift() == "N on Wed 10 07:30" and app.refuses(no_next_tide)
-  _ = app.press("jj")
-  expect app.cursor_row().when == "Thu 11 08:20"
+  _ = press(edit app, "jj")
+  expect cursor_row(edit app).when == "Thu 11 08:20"
   expect app.refuses("still to come, so there's nothing here to trace")
-  expect app.press("").contains("Wed 10, 08:00")
+  expect press(edit app, "").contains("Wed 10, 08:00")
 }
 
 test "d stops at a line until a tide has reached it" {
   var app = on_the_beach()
-  _ = app.press("w")
+  _ = press(edit app, "w")
   app.follow(11)
   expect app.drift() == "N on Wed 10 07:30" and app.drift() == "NW on Wed 10 19:55"
-  expect app.cursor_row().cursor_cell() == "≈≈≈" and app.refuses(line_unreached)
-  expect not app.press("nwn").contains(line_unreached)
+  expect cursor_row(edit app).cursor_cell() == "≈≈≈" and app.refuses(line_unreached)
+  expect not press(edit app, "nwn").contains(line_unreached)
   expect app.drift() == "W on Thu 11 08:20"
 }
 
 test "d works from any cell, and doesn't change the duck that's followed" {
   var app = on_the_beach()
-  _ = app.go_to("Mon 1 00:00", :south)
+  _ = go_to(edit app, "Mon 1 00:00", :south)
   expect List.filled_by(5, _ => app.drift()) == [
     "SE on Mon 1 12:25",
     "E on Tue 2 00:50",
@@ -79,16 +62,16 @@ test "d works from any cell, and doesn't change the duck that's followed" {
     "NW on Wed 3 14:05",
   ]
 
-  expect app.cursor_row().cursor_cell() == "8" and app.press("").contains("saw No. 1 ")
+  expect cursor_row(edit app).cursor_cell() == "8" and press(edit app, "").contains("saw No. 1 ")
 }
 
 test "d passes over the tides that are lower than a line" {
   var app = on_the_beach()
-  row = app.go_to("Sun 7 17:25", :south)
+  row = go_to(edit app, "Sun 7 17:25", :south)
   expect row.height == "3.4 m" and row.cursor_cell() == "≈≈≈"
   for _ in 0..8 {
     expect app.refuses(line_unreached)
-    _ = app.press("nwn")
+    _ = press(edit app, "nwn")
   }
 
   expect app.drift() == "SW on Sat 13 10:00"
@@ -96,8 +79,8 @@ test "d passes over the tides that are lower than a line" {
 
 test "the page scrolls to a red bar that was below it" {
   var app = on_the_beach()
-  expect app.press("w".repeat(17)).contains("Tue 16, 12:30")
-  row = app.go_to("Thu 4 02:30", :west)
+  expect press(edit app, "w".repeat(17)).contains("Tue 16, 12:30")
+  row = go_to(edit app, "Thu 4 02:30", :west)
   expect row.height == "4.2 m" and row.cursor_cell() == "≈≈≈"
   expect app.drift() == "N on Tue 16 12:30"
 }
@@ -105,72 +88,74 @@ test "the page scrolls to a red bar that was below it" {
 test "d leaves a pencil mark and the list alone, and does nothing on the beach" {
   var app = on_the_beach()
   app.follow(11)
-  _ = app.press("hhhh")
-  beach = app.press(" sn")
-  _ = app.press("n")
+  _ = press(edit app, "hhhh")
+  beach = press(edit app, " sn")
+  _ = press(edit app, "n")
   expect beach.contains("11 swept!") and app.drift() == "N on Wed 10 07:30"
-  _ = app.press("shhhh")
-  row = app.cursor_row()
+  _ = press(edit app, "shhhh")
+  row = cursor_row(edit app)
   expect row.when == "Tue 9 19:05" and row.bracketed == :south_east and row.cursor_cell() == "11≈"
-  expect app.press("n") == beach
+  expect press(edit app, "n") == beach
 
   book = app.notebook
-  expect app.press("d") == beach and app.notebook == book
+  expect press(edit app, "d") == beach and app.notebook == book
 }
 
 test "d goes straight down if there's no current" {
   var app = on_the_beach(2)
   app.follow(9)
-  expect app.cursor_row().when == "Wed 3 01:40" and app.cursor_row().bracketed == :south_east
-  expect app.drift() == "SE on Wed 3 14:05" and app.cursor_row().arrows == "·"
+  expect cursor_row(edit app).when == "Wed 3 01:40"
+    and cursor_row(edit app).bracketed == :south_east
+  expect app.drift() == "SE on Wed 3 14:05" and cursor_row(edit app).arrows == "·"
 }
 
 test "a refusal shows until the cursor next moves, by d or by any other key" {
   var app = on_the_beach()
   app.follow(11)
-  expect app.press("dd").contains(no_next_tide) and app.press("").contains(no_next_tide)
-  expect not app.press(each("h", "k", "s", "\t")).contains(no_next_tide)
+  expect press(edit app, "dd").contains(no_next_tide) and press(edit app, "").contains(no_next_tide)
+  expect not press(edit app, each("h", "k", "s", "\t")).contains(no_next_tide)
 
-  _ = app.go_to("Mon 1 00:00")
-  expect app.press("g").contains("nothing to guess")
-  expect not app.press("d").contains("nothing to guess")
+  _ = go_to(edit app, "Mon 1 00:00")
+  expect press(edit app, "g").contains("nothing to guess")
+  expect not press(edit app, "d").contains("nothing to guess")
 }
 
 test "the key bar lists d on every row, and all of it fits" {
   var app = on_the_beach()
-  _ = app.press("n" + "k".repeat(20))
+  _ = press(edit app, "n" + "k".repeat(20))
   for tide in 0..48 {
     own = if app.game.blots.has(tide) { "g guess  a log 2h" } else { "s sighting" }
-    expect app.press("").lines()[23].trim()
+    expect press(edit app, "").lines()[23].trim()
       == "←↓↑→ trace  d drift  tab duck  space mark  {own}  ? rules  n close"
-    _ = app.press("j")
+    _ = press(edit app, "j")
   }
 }
 
 test "d refuses an unknown cell, whatever is guessed or pencilled in, until its cove is visited" {
   var app = on_the_beach()
-  _ = app.go_to("Sun 7 05:00", :west)
-  _ = app.press(each("", " ", "g".repeat(5), "g".repeat(7)))
+  _ = go_to(edit app, "Sun 7 05:00", :west)
+  _ = press(edit app, each("", " ", "g".repeat(5), "g".repeat(7)))
   expect app.refuses("The wind is blotted, so you can't be sure")
-  _ = app.press("nlllln")
+  _ = press(edit app, "nlllln")
   expect app.drift() == "NW on Sun 7 17:25"
 }
 
 test "d goes on from a sighting on a blotted row, even once its duck is bagged" {
   var app = on_the_beach()
-  expect app.go_to("Sat 6 04:10", :west).cursor_cell() == "10"
+  expect go_to(edit app, "Sat 6 04:10", :west).cursor_cell() == "10"
   expect app.drift() == "NW on Sat 6 16:35"
-  expect app.press("n ").contains("You bag No. 10")
-  expect app.go_to("Sat 6 04:10", :west).cursor_cell() == "·"
+  expect press(edit app, "n ").contains("You bag No. 10")
+  _ = press(edit app, " ")
+  expect go_to(edit app, "Sat 6 04:10", :west).cursor_cell() == "·"
   expect app.drift() == "NW on Sat 6 16:35"
 }
 
 test "d refuses to go by a blotted current, whatever is guessed, until it's looked up" {
   var app = on_the_beach()
   app.follow(4)
-  _ = app.press("j" + "g".repeat(each(0..5)) + "s")
+  _ = press(edit app, "j" + "g".repeat(each(0..5)) + "s")
   expect app.refuses("The current on Thu 4 at 14:55 is blotted, so take this step by hand.")
-  _ = app.press("jas")
+  _ = press(edit app, "jas")
   expect app.drift() == "W on Thu 4 14:55"
 }
 

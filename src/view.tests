@@ -5,15 +5,7 @@ import ./island { Point, faces }
 import ./notebook { Cell }
 import ./players
 import ./scenery
-import ./screens { as_shown, frame_after, on_the_beach, palettes }
-
-fn press(edit app: App, keys: Str, size: (Int, Int) = (80, 24)) -> Text {
-  frame_after(edit app, keys, size).text()
-}
-
-fn row_with(screen: Str, start: Str) -> Text {
-  screen.lines().first_where(line => line.starts_with(start)) else panic("no {start} in {screen}")
-}
+import ./screens { as_shown, frame_after, on_the_beach, palettes, press, row_with }
 
 test "arrows and letters walk round the island" {
   var app = on_the_beach()

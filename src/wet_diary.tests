@@ -5,9 +5,9 @@ import ./drift { Current }
 import ./game { with_other_secrets }
 import ./island { Cove, Point }
 import ./notebook { Cell }
-import ./notebook_reader { Row, read_rows }
+import ./notebook_reader { Row, cursor_row, go_to }
 import ./players { Move }
-import ./screens { as_shown, frame_after, on_the_beach }
+import ./screens { frame_after, on_the_beach, press }
 
 const thu = "Thu 4 14:55"
 const sat = "Sat 6 04:10"
@@ -15,29 +15,12 @@ const sun = "Sun 7 05:00"
 const mon = "Mon 8 05:50"
 const tue = "Tue 9 06:40"
 
-fn App.press(edit self, keys: Str) -> Text { frame_after(edit self, keys).text() }
-
-fn App.rows(edit self) -> List<Row> { read_rows(as_shown(frame_after(edit self, ""), :no_color)) }
-
-// Opens the notebook if need be, and moves the cursor to this row and cove.
-fn App.go_to(edit self, when: Str, cove: Cove = :north) -> Row {
-  if @page is not :notebook { _ = @press("n") }
-  _ = @press("k".repeat(@notebook.cursor.tide))
-  at = @rows().find_where(row => row.when == when) else panic("no row for {when}")
-  _ = @press("j".repeat(at) + "l".repeat((Int(cove) - Int(@notebook.cursor.cove) + 8) % 8))
-  @cursor_row()
-}
-
-fn App.cursor_row(edit self) -> Row {
-  @rows().first_where(row => row.has_cursor) else panic("there's no cursor")
-}
-
 fn Row.summary(self) -> Text { "{@wind} | {@cells.join(" ")}" }
 
 // Returns the wind and the cells of the three rows, and closes the notebook.
 fn App.three_rows(edit self) -> List<Text> {
-  rows = [sat, sun, mon].map(when => @go_to(when).summary())
-  _ = @press("n")
+  rows = [sat, sun, mon].map(when => go_to(edit self, when).summary())
+  _ = press(edit self, "n")
   rows
 }
 
@@ -49,7 +32,7 @@ test "the three rows start with just the landing's cove, and each cove that's vi
     "▒▒▒▒ | 9 ░░░ ≈≈≈ ░░░ ░░░ ░░░ ░░░ ░░░",
   ]
 
-  expect app.press("lll").contains("Wed 10, 11:00")
+  expect press(edit app, "lll").contains("Wed 10, 11:00")
   expect app.three_rows() == [
     "▒▒▒▒ | 7 ░░░ · ≈≈≈ ≈≈≈ ≈≈≈ 10 ░░░",
     "▒▒▒▒ | 3 ░░░ · ≈≈≈ ≈≈≈ ≈≈≈ ░░░ ░░░",
@@ -60,164 +43,171 @@ test "the three rows start with just the landing's cove, and each cove that's vi
 test "a mark on an unknown cell is listed as a line, until the cove is visited" {
   (cove, walk, afterward) = each((Point.west, "llll", "afloat?"), (:south_west, "lll", "SW 3.6 m?"))
   var app = on_the_beach()
-  _ = app.go_to(sun, cove)
-  expect not app.press(" ").contains("blew") and app.cursor_row().cursor_cell() == "░1?"
-  expect app.press("n").contains(" 1 {cove.letters} 3.6 m?")
-  expect app.press(walk).contains(" 1 {afterward}")
+  _ = go_to(edit app, sun, cove)
+  expect not press(edit app, " ").contains("blew") and cursor_row(edit app).cursor_cell() == "░1?"
+  expect press(edit app, "n").contains(" 1 {cove.letters} 3.6 m?")
+  expect press(edit app, walk).contains(" 1 {afterward}")
 }
 
 test "a sighting on a blotted row says that there's no line, under a mark or a guess too" {
   is_dry = each(false, true)
   var app = on_the_beach(1, is_dry)
-  expect app.go_to(sat, :north).cursor_cell() == "7"
-  expect app.press("").contains("No wind blew onto Lantern Cove, so anything off it stayed afloat.")
-  expect app.press(" n").contains(" 1 afloat?") and app.go_to(sat).cursor_cell() == "1?"
+  expect go_to(edit app, sat, :north).cursor_cell() == "7"
+  expect press(edit app, "")
+    .contains("No wind blew onto Lantern Cove, so anything off it stayed afloat.")
+  expect press(edit app, " n").contains(" 1 afloat?") and go_to(edit app, sat).cursor_cell() == "1?"
   if not is_dry {
-    _ = app.press("g")
-    expect app.cursor_row().summary() == "N? | 1? ~~? · ·? ·? ·? 10 ~~?"
+    _ = press(edit app, "g")
+    expect cursor_row(edit app).summary() == "N? | 1? ~~? · ·? ·? ·? 10 ~~?"
   }
 }
 
 test "a sighting's cell stays filled in once its duck is seen again, and no other cell is" {
   var app = on_the_beach()
-  expect app.go_to(mon, :south_west).cursor_cell() == "░░░"  // No. 11 came inshore here unshown.
-  expect app.press("nwwwww").contains("No. 3 sighted!")
-  expect app.go_to(sun, :north).summary() == "▒▒▒▒ | · ░░░ · ░░░ ░░░ ░░░ ░░░ ░░░"
-  _ = app.press("d")
-  expect app.cursor_row().when == "Sun 7 17:25" and app.cursor_row().bracketed == :north_east
+
+  // No. 11 came inshore here unshown.
+  expect go_to(edit app, mon, :south_west).cursor_cell() == "░░░"
+  expect press(edit app, "nwwwww").contains("No. 3 sighted!")
+  expect go_to(edit app, sun, :north).summary() == "▒▒▒▒ | · ░░░ · ░░░ ░░░ ░░░ ░░░ ░░░"
+  _ = press(edit app, "d")
+  expect cursor_row(edit app).when == "Sun 7 17:25"
+    and cursor_row(edit app).bracketed == :north_east
 }
 
 test "a line that's swept before its cove is visited leaves its cell unknown" {
   (waits, clock, third) = each((5, "09:10", "░░░"), (4, "06:00", "≈≈≈"))
   var app = on_the_beach()
-  expect app.press("w".repeat(waits)).contains("Fri 12, {clock}")
-  _ = app.press("l")
-  expect [sat, sun, mon].map(when => app.go_to(when, :south_east).cursor_cell())
+  expect press(edit app, "w".repeat(waits)).contains("Fri 12, {clock}")
+  _ = press(edit app, "l")
+  expect [sat, sun, mon].map(when => go_to(edit app, when, :south_east).cursor_cell())
     == ["≈≈≈", "≈≈≈", third]
-  expect app.press("").contains("a later tide has taken any line") == (waits == 5)
+  expect press(edit app, "").contains("a later tide has taken any line") == (waits == 5)
 }
 
 test "a calm stays blotted, even when every cove has been seen" {
   var app = on_the_beach(5)
-  _ = app.press("l".repeat(8))
-  row = app.go_to(each(sat, sun))
+  _ = press(edit app, "l".repeat(8))
+  row = go_to(edit app, each(sat, sun))
   expect row.wind == "▒▒▒▒" and not row.cells.any(cell => cell.contains("░") or cell.contains("≈"))
 }
 
 test "No. 1 is in the same line, wet or dry" {
   var app = on_the_beach(is_dry: each(false, true))
-  expect app.press("lll").contains("at 3.6 m") and app.press(" ").contains("You bag No. 1.")
+  expect press(edit app, "lll").contains("at 3.6 m")
+    and press(edit app, " ").contains("You bag No. 1.")
 }
 
 test "a blotted current has a clue, which shows while the cursor is on its row" {
   var app = on_the_beach()
-  expect app.go_to(thu).arrows == "▒▒"
-  screen = app.press("")
+  expect go_to(edit app, thu).arrows == "▒▒"
+  screen = press(edit app, "")
   expect screen.contains("Clue: a blue barrel was afloat off SE just before this tide.")
   expect screen.contains("haven't come across it") and screen.contains("onto Lantern Cove")
-  expect not app.press(each("j", "k")).contains("Clue")
-  expect app.go_to(tue).arrows == "▒▒"
-  expect app.press("").contains("Clue: an orange buoy was afloat off N just")
+  expect not press(edit app, each("j", "k")).contains("Clue")
+  expect go_to(edit app, tue).arrows == "▒▒"
+  expect press(edit app, "").contains("Clue: an orange buoy was afloat off N just")
 }
 
 test "the barrel's first sighting is kept, and it leads to No. 4" {
   var app = on_the_beach()
-  _ = app.press(each("ll", "lllh"))
-  _ = app.go_to(thu)
-  expect app.press("").contains("You first saw it on S at 3.9 m, on Wed 10 at 10:00.")
-  expect app.press("nll" + "j".repeat(14)).contains("(W)")
-  while app.standing < 41 { _ = app.press("k") }
-  expect app.press("").contains("at 4.1 m") and app.press(" ").contains("You bag No. 4.")
+  _ = press(edit app, each("ll", "lllh"))
+  _ = go_to(edit app, thu)
+  expect press(edit app, "").contains("You first saw it on S at 3.9 m, on Wed 10 at 10:00.")
+  expect press(edit app, "nll" + "j".repeat(14)).contains("(W)")
+  while app.standing < 41 { _ = press(edit app, "k") }
+  expect press(edit app, "").contains("at 4.1 m")
+    and press(edit app, " ").contains("You bag No. 4.")
 }
 
 test "a dry diary has every wind and current" {
   var app = on_the_beach(is_dry: true)
-  expect [sat, sun, mon].map(when => app.go_to(when).wind) == ["S", "S", "SE"]
-  expect [thu, tue].map(when => app.go_to(when).arrows) == ["←", "→"]
-  expect not app.press("").contains("Clue")
+  expect [sat, sun, mon].map(when => go_to(edit app, when).wind) == ["S", "S", "SE"]
+  expect [thu, tue].map(when => go_to(edit app, when).arrows) == ["←", "→"]
+  expect not press(edit app, "").contains("Clue")
 }
 
 test "a guessed wind fills the unknown cells, and leaves what's been seen" {
   var app = on_the_beach()
-  blotted = app.go_to(mon).summary()
-  _ = app.press("g")
-  expect app.cursor_row().summary() == "N? | 9 ~~? ≈≈≈ ·? ·? ·? ·? ~~?"
+  blotted = go_to(edit app, mon).summary()
+  _ = press(edit app, "g")
+  expect cursor_row(edit app).summary() == "N? | 9 ~~? ≈≈≈ ·? ·? ·? ·? ~~?"
   for wind in ["NE", "E", "SE", "S", "SW", "W", "NW", "calm"] {
-    _ = app.press("g")
-    expect app.cursor_row().wind == "{wind}?" and app.cursor_row().cells[2] == "≈≈≈"
+    _ = press(edit app, "g")
+    expect cursor_row(edit app).wind == "{wind}?" and cursor_row(edit app).cells[2] == "≈≈≈"
   }
 
-  expect app.press("g").contains("Wed 10, 08:00") and app.cursor_row().summary() == blotted
+  expect press(edit app, "g").contains("Wed 10, 08:00")
+    and cursor_row(edit app).summary() == blotted
 }
 
 test "a wrong guess stays when a visit contradicts it, but not in that cell" {
   var app = on_the_beach()
-  _ = app.go_to(mon)
-  _ = app.press("gnhn")
-  expect app.cursor_row().summary() == "N? | 9 · ≈≈≈ ·? ·? ·? ·? ~~?"
+  _ = go_to(edit app, mon)
+  _ = press(edit app, "gnhn")
+  expect cursor_row(edit app).summary() == "N? | 9 · ≈≈≈ ·? ·? ·? ·? ~~?"
 }
 
 test "a guess shows under a mark, and the list ignores it" {
   (guesses, cell) = each((1, "·1?"), (7, "~1?"))
   var app = on_the_beach()
-  _ = app.go_to(sun, :west)
-  expect not app.press(" " + "g".repeat(guesses)).contains("blew")
-  expect app.cursor_row().cursor_cell() == cell and app.press("n").contains(" 1 W 3.6 m?")
+  _ = go_to(edit app, sun, :west)
+  expect not press(edit app, " " + "g".repeat(guesses)).contains("blew")
+  expect cursor_row(edit app).cursor_cell() == cell and press(edit app, "n").contains(" 1 W 3.6 m?")
 }
 
 test "g steps a blotted current through all four" {
   var app = on_the_beach()
-  _ = app.go_to(thu)
+  _ = go_to(edit app, thu)
   for arrows in ["←?", "·?", "→?", "→→?", "▒▒", "←?"] {
-    expect app.press("g").contains("Wed 10, 08:00") and app.cursor_row().arrows == arrows
+    expect press(edit app, "g").contains("Wed 10, 08:00") and cursor_row(edit app).arrows == arrows
   }
 }
 
 test "g refuses a row without a blot" {
   var app = on_the_beach()
-  row = app.go_to(each("Sat 6 16:35", "Tue 9 19:05"))
-  screen = app.press("g")
+  row = go_to(edit app, each("Sat 6 16:35", "Tue 9 19:05"))
+  screen = press(edit app, "g")
   expect screen.contains("nothing to guess") and screen.contains("Wed 10, 08:00")
-  expect app.cursor_row() == row and not app.press("k").contains("nothing to guess")
+  expect cursor_row(edit app) == row and not press(edit app, "k").contains("nothing to guess")
 }
 
 test "a lookup takes two hours, and restores the row in place of any guess" {
   var app = on_the_beach()
-  _ = app.go_to(sun)
-  expect app.press(each("", "g")).contains("g guess  a log 2h  ? rules  n close")
-  expect app.press("a").contains("Wed 10, 10:00")
-  expect app.cursor_row().summary() == "S | 3 · · ≈≈≈ ≈≈≈ ≈≈≈ · ·"
+  _ = go_to(edit app, sun)
+  expect press(edit app, each("", "g")).contains("g guess  a log 2h  ? rules  n close")
+  expect press(edit app, "a").contains("Wed 10, 10:00")
+  expect cursor_row(edit app).summary() == "S | 3 · · ≈≈≈ ≈≈≈ ≈≈≈ · ·"
 
-  screen = app.press("a")
+  screen = press(edit app, "a")
   expect screen.contains("nothing to look up") and screen.contains("Wed 10, 10:00")
-  expect app.press("g").contains("nothing to guess") and app.game.lookups == 1
-  expect app.go_to(sat).wind == "▒▒▒▒"
+  expect press(edit app, "g").contains("nothing to guess") and app.game.lookups == 1
+  expect go_to(edit app, sat).wind == "▒▒▒▒"
 }
 
 test "a lookup restores a current, and its clue goes" {
   var app = on_the_beach()
-  _ = app.go_to(thu)
-  expect not app.press("gga").contains("Clue") and app.cursor_row().arrows == "←"
+  _ = go_to(edit app, thu)
+  expect not press(edit app, "gga").contains("Clue") and cursor_row(edit app).arrows == "←"
 }
 
 test "the log can't be read from another cove or at night, and asking costs nothing" {
   (keys, time, reason) =
     each(("l", "Wed 10, 09:00", "kept at Ferry Sands"), ("www", "Thu 11, 20:45", "too dark"))
   var app = on_the_beach()
-  _ = app.press(keys)
-  _ = app.go_to(sat)
-  screen = app.press("ga")
+  _ = press(edit app, keys)
+  _ = go_to(edit app, sat)
+  screen = press(edit app, "ga")
   expect screen.contains(reason) and screen.contains(time)
-  expect app.cursor_row().wind == "N?" and app.game.lookups == 0
-  expect not app.press("g").contains(reason)
+  expect cursor_row(edit app).wind == "N?" and app.game.lookups == 0
+  expect not press(edit app, "g").contains(reason)
 }
 
 test "a lookup that starts by day finishes after dusk, and its tide is announced" {
   var app = on_the_beach()
-  _ = app.press("lh".repeat(5))
-  _ = app.go_to(sat)
-  expect app.press("a").contains("Wed 10, 20:00") and app.cursor_row().wind == "S"
-  expect app.press("n").contains("You read the harbor log. High tide: 3.0 m")
+  _ = press(edit app, "lh".repeat(5))
+  _ = go_to(edit app, sat)
+  expect press(edit app, "a").contains("Wed 10, 20:00") and cursor_row(edit app).wind == "S"
+  expect press(edit app, "n").contains("You read the harbor log. High tide: 3.0 m")
 }
 
 const log_and_tide = "You read the harbor log. High tide: 3.3 m, wind NE. No. 3 sighted!"
@@ -225,10 +215,10 @@ const log_and_tide = "You read the harbor log. High tide: 3.3 m, wind NE. No. 3 
 // The tide of 09:10 falls during the second lookup.
 fn after_two_lookups() -> App {
   var app = on_the_beach()
-  expect app.press("wwww").contains("Fri 12, 06:00")
+  expect press(edit app, "wwww").contains("Fri 12, 06:00")
   for when in [sat, sun] {
-    _ = app.go_to(when)
-    _ = app.press("a")
+    _ = go_to(edit app, when)
+    _ = press(edit app, "a")
   }
 
   app
@@ -236,27 +226,27 @@ fn after_two_lookups() -> App {
 
 test "a tide is still announced after another lookup, or a look at the rules" {
   var app = after_two_lookups()
-  _ = app.press(each("", "?n"))
-  _ = app.go_to(mon)
-  screen = app.press("an")
+  _ = press(edit app, each("", "?n"))
+  _ = go_to(edit app, mon)
+  screen = press(edit app, "an")
   expect screen.contains("Fri 12, 12:00") and screen.lines()[22].trim() == log_and_tide
 }
 
 test "once the beach has announced a tide, a later lookup doesn't repeat it" {
   var app = after_two_lookups()
-  screen = app.press("n")
+  screen = press(edit app, "n")
   expect screen.contains("Fri 12, 10:00") and screen.lines()[22].trim() == log_and_tide
-  _ = app.go_to(mon)
-  expect app.press("an").lines()[22].trim() == "You read the harbor log."
+  _ = go_to(edit app, mon)
+  expect press(edit app, "an").lines()[22].trim() == "You read the harbor log."
 }
 
 test "in a dry game g and a refuse on every row" {
   var app = on_the_beach(is_dry: true)
-  _ = app.press("n" + "k".repeat(20))
+  _ = press(edit app, "n" + "k".repeat(20))
   for _ in 0..48 {
-    expect app.press("g").contains("nothing to guess")
-    expect app.press("a").contains("nothing to look up")
-    expect app.press("j").contains("Wed 10, 08:00")
+    expect press(edit app, "g").contains("nothing to guess")
+    expect press(edit app, "a").contains("nothing to look up")
+    expect press(edit app, "j").contains("Wed 10, 08:00")
   }
 }
 
@@ -271,37 +261,38 @@ test "a lookup counts toward the title as a vain combing does, and the last page
 
   var app = on_the_beach()
   for when in [sun, sat, mon, thu, tue][..lookups] {
-    _ = app.go_to(when)
-    _ = app.press("a")
+    _ = go_to(edit app, when)
+    _ = press(edit app, "a")
   }
 
   edit game = app.game
   while game.combed_in_vain < in_vain { players.make(edit game, players.plodder(game)) }
   while not game.is_won() { players.make(edit game, players.reader(game)) }
   app.put_find_away()
-  screen = app.press("")
+  screen = press(edit app, "")
   expect screen.contains(counts) and screen.contains("call you {title}.")
 }
 
 test "a dry game's last page counts no lookups" {
   var app = App { ..App(1, is_dry: true), page: :full_set }
-  expect app.press("").contains("with 0 lines combed in vain.")
+  expect press(edit app, "").contains("with 0 lines combed in vain.")
 }
 
 test "the directions in README.md lead to the first two ducks" {
   var app = App(1)
-  expect app.press("njljl").contains("[≈≈≈]") and app.press("jll").contains("[░░░]")
-  expect app.press(" nlll").contains(" 1 SW 3.6 m?") and app.press(" ").contains("You bag No. 1.")
-  expect app.press(" n\t\t").contains("saw No. 4")
-  expect app.press("j").contains("You first saw it on S at 3.9 m")
-  expect app.press("gh nl").contains(" 4 W 4.1 m?")
-  while app.standing < 41 { _ = app.press("k") }
-  expect app.press(" ").contains("You bag No. 4.")
+  expect press(edit app, "njljl").contains("[≈≈≈]") and press(edit app, "jll").contains("[░░░]")
+  expect press(edit app, " nlll").contains(" 1 SW 3.6 m?")
+    and press(edit app, " ").contains("You bag No. 1.")
+  expect press(edit app, " n\t\t").contains("saw No. 4")
+  expect press(edit app, "j").contains("You first saw it on S at 3.9 m")
+  expect press(edit app, "gh nl").contains(" 4 W 4.1 m?")
+  while app.standing < 41 { _ = press(edit app, "k") }
+  expect press(edit app, " ").contains("You bag No. 4.")
 }
 
 test "three presses of d take the trail of README.md's first duck" {
   var by_hand = App(1), by_drift = App(1)
-  expect by_drift.press("nddd") == by_hand.press("njljljll")
+  expect press(edit by_drift, "nddd") == press(edit by_hand, "njljljll")
 }
 
 data Secrets { wind: Point?, current: Current }
