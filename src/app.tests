@@ -1,4 +1,5 @@
 // Follows the news on the beach through runs of keys.
+import ./almanac
 import ./screens { on_the_beach, press }
 import ./tide_table
 
@@ -25,8 +26,8 @@ fn expect_each_tide_told_once(seed: Int, errands: [Errand]) {
 
     news = press(edit app, "{key}").lines()[22]
     if app.page is not :beach or app.game.now == last_seen { continue }
-    tide = app.game.now / 745
-    match tide - last_seen / 745 {
+    tide = almanac.latest(app.game.now)
+    match tide - almanac.latest(last_seen) {
       0 => expect not news.contains("High tide")
       1 => expect news.contains("High tide: {tide_table.metres(tide_table.height_of(tide))}")
       else => panic("the beach only tells of one tide")

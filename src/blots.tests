@@ -1,3 +1,4 @@
+import ./almanac
 import ./calendar
 import ./game { Game }
 import ./island { Point }
@@ -54,7 +55,8 @@ test "a cell is known just if its cove was visited in time or it has shown a sig
     var sweeper = tide + 1
     while tide_table.height_of(sweeper) < tide_table.height_of(tide) { sweeper += 1 }
     for cove in Point.all {
-      was_seen = visits.any(((visited, time)) => visited == cove and time < 745 * sweeper)
+      was_seen =
+        visits.any(((visited, time)) => visited == cove and time < almanac.time_of(sweeper))
       was_shown = shown.any(seen => seen.tide == tide and seen.cove == cove)
       truth = faces(cove, game.sea.diary[tide].wind)
       expect cells_of(game, cove)[at] == if was_seen or was_shown { truth } else { none }

@@ -1,5 +1,5 @@
+import ./almanac
 import ./app { App }
-import ./calendar
 import ./game { Game }
 import ./notebook_reader { go_to }
 import ./players { Move, deduce_currents, make }
@@ -46,7 +46,7 @@ test "a clue's thing is noted where and when it's first seen, even if a tide has
 
 // Opens the notebook at this tide, reads the lines of its clue from the screen, and closes it.
 fn App.read_clue(edit self, tide: Size) -> List<Text> {
-  when = "{calendar.date(745 * tide)} {calendar.clock(745 * tide)}"
+  when = almanac.when(tide)
   expect go_to(edit self, when).when == when
   lines = press(edit self, "").lines().map(line => Text(line.trim()))
   _ = press(edit self, "n")
@@ -64,14 +64,14 @@ fn after_keys(seed: Int, keys: Str) -> App {
 fn currents_that_fit(game: Game, tide: Size, time: Time) -> List<Current> {
   some(:current(clue)) = game.blots.get(tide) else panic("there's no clue")
   seen = clue.first_seen else panic("it hasn't been seen")
-  deduce_currents(tide, clue.off, seen.spot, game.sea.diary[..time / 745 + 1])
+  deduce_currents(tide, clue.off, seen.spot, game.sea.diary[..almanac.latest(time) + 1])
 }
 
 test "a clue says if its thing had moved since the landing, and then it's traced to that time" {
   var app = after_keys(46, "wwwwwllllllll")
   expect app.read_clue(wed_10)[1..]
     == ["You first saw it on E at 3.1 m, on Thu 11 at 08:20.", moved]
-  expect currents_that_fit(app.game, wed_10, 745 * 20) == [2]
+  expect currents_that_fit(app.game, wed_10, almanac.time_of(20)) == [2]
   expect app.read_clue(fri_5)[1..] == ["You first saw it on NW at 3.6 m, on Fri 12 at 14:10."]
 }
 
@@ -85,14 +85,16 @@ test "a late clue may fit more than one current, and still says that it moved we
   var app = after_keys(18, "wwwwwllllllll" + "w".repeat(each(0, 40)))
   expect app.read_clue(wed_10)[1..]
     == ["You first saw it on SE at 3.3 m, on Fri 12 at 10:10.", moved]
-  expect currents_that_fit(app.game, wed_10, 745 * 22) == [1, 2]
+  expect currents_that_fit(app.game, wed_10, almanac.time_of(22)) == [1, 2]
 }
 
 // For each thing on this cove that hasn't been seen before, notes when its line was left.
 fn note_lines(edit left_at: Map<Kind, Time>, game: Game) {
   for height in game.line_heights() {
     line = game.line_at(height) else panic("it was listed")
-    for kind in game.flotsam_at(height) { _ = left_at.get_or_insert(kind, 745 * line.tide) }
+    for kind in game.flotsam_at(height) {
+      _ = left_at.get_or_insert(kind, almanac.time_of(line.tide))
+    }
   }
 }
 

@@ -1,4 +1,5 @@
 // Each test reads the page at some point in a game, after some keys, in one of the palettes.
+import ./almanac
 import ./app { App }
 import ./cargo { Duck, full_set }
 import ./island { cove_name, faces }
@@ -60,11 +61,12 @@ test "each row shows its own tide, and the cursor is always in sight" (visit: Vi
   expect rows.size + clue_rows >= 18 and rows.any(row => row.has_cursor)
   for at, row in rows {
     number = app.notebook.top_row + at
-    expect row.when == "{date_in_row(745 * number)} {calendar.clock(745 * number)}"
+    time = almanac.time_of(number)
+    expect row.when == "{date_in_row(time)} {calendar.clock(time)}"
     expect row.height == "{height_of(number) / 10}.{height_of(number) % 10} m"
     expect row.bar.size == height_of(number) - 29
     expect row.has_cursor == (number == cursor.tide)
-    expect row.is_past == (745 * number <= app.game.now)
+    expect row.is_past == (time <= app.game.now)
     if app.game.sea.diary.get(number) is some(tide) {
       is_blotted = app.game.blots.get(number) is some(:wind(_))
       guess = app.notebook.guesses.get(number)
@@ -112,8 +114,7 @@ test "the first tide that reaches the cursor's is on the page, or else is named"
   while height_of(first) < height_of(book.cursor.tide) { first += 1 }
 
   is_below = book.top_row + rows.size <= first < notebook.row_count(app.game.sea)
-  when = "{calendar.date(745 * first)} {calendar.clock(745 * first)}"
-  expect red_bar_below(lines) == if is_below { when } else { none }
+  expect red_bar_below(lines) == if is_below { almanac.when(first) } else { none }
 }
 
 fn was_seen_in(duck: Duck, cell: Cell) -> Bool {
@@ -199,7 +200,7 @@ test "the words above and below the grid are true" (visit: Visit) {
   if sighted.first_where(duck => duck.number == book.following) is some(duck) {
     seen = duck.last_seen else panic("it was sighted")
     expect report.contains(
-      "No. {duck.number} off {cove_name(seen.cove)} on {calendar.date(745 * seen.tide)}"
+      "No. {duck.number} off {cove_name(seen.cove)} on {calendar.date(almanac.time_of(seen.tide))}"
     )
   } else {
     expect sighted.is_empty() and report.contains("Nobody has seen")
@@ -260,8 +261,8 @@ test "on day 1000 the time is clear of the height" {
 type Day = Int where 1 <= it < 1_000_000
 
 test "on any day, a row's time and height are in the same columns" (day: Day) {
-  tide = (each(day, day % 200 + 1) * 24 * 60 - 1) / 745
-  time = 745 * tide
+  tide = almanac.latest(each(day, day % 200 + 1) * 24 * 60 - 1)
+  time = almanac.time_of(tide)
   var frame = Frame.new((80, 1))
   draw_row(edit frame, 0, tide, Notebook {}, Game(1), inks_for(:no_color))
   row = frame.text()

@@ -1,3 +1,4 @@
+import ./almanac
 import ./cargo { Sighting }
 import ./flotsam { Kind }
 import ./island { Point }
@@ -14,14 +15,14 @@ test "a sighting after day 1000 isn't cut short" {
 
 test "every report of a sighting fits between the margins of 80 columns, on any day" {
   sea = Game(1).sea
-  first = 24 * 60 * each(0, 99, 999, 9_999, 99_999) / 745 + 1
+  first = almanac.latest(24 * 60 * each(0, 99, 999, 9_999, 99_999)) + 1
   for tide in first..first + witnesses.size {
     for cove in Point.all {
       for beside in Kind.all {
         seen = Sighting { tide, cove, beside }
         text = report(12, with_sighting(sea, 12, seen))
         expect text.char_count() <= 78
-        expect text.ends_with("on {calendar.date(745 * tide)}, beside {beside.title}.")
+        expect text.ends_with("on {calendar.date(almanac.time_of(tide))}, beside {beside.title}.")
       }
     }
   }
