@@ -2,6 +2,21 @@ import ./cargo { full_set }
 import ./drift { Tide }
 import ./sea { Spot, Start }
 
+// A generated row and cove for each duck's pencil mark.
+pub type Scatter = [(u8, Cove); full_set]
+
+// Pencils every duck in on one of these tides, even where the pencil would refuse.
+pub fn scatter_marks(edit book: Notebook, scatter: Scatter, tides: [Size]) {
+  for at, (row, cove) in scatter {
+    book.marks[at + 1] = Cell { tide: tides[row % tides.size], cove }
+  }
+}
+
+// Returns this many tides, from the latest back.
+pub fn latest_tides(sea: Sea, count: Size) -> List<Size> {
+  List.filled_by(count, tides_ago => sea.diary.size - 1 - tides_ago)
+}
+
 const calm = Tide { height: 35, wind: none, current: 0 }
 
 // Ducks 3 and 8 came inshore off the north cove at tide 0, and tide 1 stranded them.

@@ -1,8 +1,9 @@
 // Each test reads the page at some point in a game, after some keys, in one of the palettes.
 import ./almanac
 import ./app { App }
-import ./cargo { Duck, full_set }
+import ./cargo { Duck }
 import ./island { cove_name, faces }
+import ./notebook { Scatter, latest_tides, scatter_marks }
 import ./notebook_reader { Row, read_rows, red_bar_below }
 import ./players { Move }
 import ./screens { as_shown, frame_after, on_the_beach, painted, palettes, press, visible_text }
@@ -166,7 +167,7 @@ test "a cell names a missing duck just where it was last seen or is pencilled in
 
 test "a cell shows ≈ just where its tide is known to have left a line, whatever is pencilled in" (
   seed: Int,
-  marks: [(u8, Point); full_set],
+  marks: Scatter,
   palette: u8,
 ) {
   var app = App {
@@ -175,10 +176,7 @@ test "a cell shows ≈ just where its tide is known to have left a line, whateve
   }
 
   diary = app.game.sea.diary
-  for at, (tides_ago, cove) in marks {
-    app.notebook.marks[at + 1] = Cell { tide: diary.size - 1 - Int(tides_ago) % 7, cove }
-  }
-
+  scatter_marks(edit app.notebook, marks, latest_tides(app.game.sea, 7))
   frame = frame_after(edit app, "n", (80, 60))
   rows = read_rows(as_shown(frame, app.palette))
   for number, tide in diary {

@@ -1,5 +1,5 @@
 import ./app { App }
-import ./notebook { Cell }
+import ./notebook { Cell, Scatter, latest_tides, scatter_marks }
 import ./players { Move }
 import ./screens { as_shown, frame_after, on_the_beach, palettes, press, visible_text }
 
@@ -17,16 +17,13 @@ fn note_for(mark: Cell, game: Game) -> Text {
 test "the list says what the diary says of each mark, and no more" (
   seed: Int,
   moves: List<Move>,
-  marks: [(u8, Point); full_set],
+  marks: Scatter,
   guess: Point?,
 ) {
   var app = on_the_beach(seed, is_dry: each(false, true))
   for move in moves { players.make(edit app.game, move) }
   sea = app.game.sea
-  for at, (tides_ago, cove) in marks {
-    app.notebook.marks[at + 1] = Cell { tide: sea.diary.size - 1 - Int(tides_ago) % 16, cove }
-  }
-
+  scatter_marks(edit app.notebook, marks, latest_tides(sea, 16))
   for tide, blot in app.game.blots {
     if blot is :wind(_) { app.notebook.guesses[tide] = :wind(guess) }
   }

@@ -1,10 +1,9 @@
 // Traces ducks with d, and compares it with a player who takes each step by hand.
 import ./app { App }
-import ./cargo { full_set }
 import ./drift { Current }
 import ./game { Game }
 import ./island { Point }
-import ./notebook { Cell, Guess, Notebook }
+import ./notebook { Cell, Guess, Notebook, Scatter, latest_tides, scatter_marks }
 import ./notebook_reader { Row, cursor_row, go_to, read_rows, rows_shown }
 import ./players { Move }
 import ./screens { as_shown, frame_after, on_the_beach, press }
@@ -192,16 +191,13 @@ test "from every cell, d does just what a player can do by hand from the screen"
   seed: Int,
   is_dry: Bool,
   moves: List<Move>,
-  marks: [(u8, Point); full_set],
+  marks: Scatter,
   guesses: (Point?, Current),
 ) {
   var game = Game(seed, is_dry), book = Notebook {}
   for move in moves { players.make(edit game, move) }
   book.open(game.sea)
-  for at, (row, cove) in marks {
-    book.marks[at + 1] = Cell { tide: row % game.sea.diary.size, cove }
-  }
-
+  scatter_marks(edit book, marks, latest_tides(game.sea, game.sea.diary.size))
   for tide, blot in game.blots {
     book.guesses[tide] = if blot is :wind(_) {
       Guess.wind(guesses.0)

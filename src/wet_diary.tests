@@ -1,10 +1,9 @@
 // Plays the wet diary by its keys, and reads it from an 80 by 24 screen with no colors.
 import ./app { App }
-import ./cargo { full_set }
 import ./drift { Current }
 import ./game { with_other_secrets }
 import ./island { Cove, Point }
-import ./notebook { Cell }
+import ./notebook { Cell, Scatter, scatter_marks }
 import ./notebook_reader { Row, cursor_row, go_to }
 import ./players { Move }
 import ./screens { frame_after, on_the_beach, press }
@@ -321,16 +320,13 @@ fn expect_same_pages(take app: App, secrets: Secrets, cove: Cove) {
 test "no page changes, in a letter or a color, with what the blots hide" (
   seed: Int,
   moves: List<Move>,
-  marks: [(u8, Point); full_set],
+  marks: Scatter,
   secrets: Secrets,
   cove: Cove,
 ) {
   var app = on_the_beach(seed)
   for move in moves { players.make(edit app.game, move) }
-  for at, (row, marked) in marks {
-    app.notebook.marks[at + 1] = Cell { tide: 10 + 2 * (Int(row) % 3), cove: marked }
-  }
-
+  scatter_marks(edit app.notebook, marks, [10, 12, 14])
   expect_same_pages(app, secrets, cove)
 }
 
