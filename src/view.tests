@@ -288,28 +288,6 @@ test "in 16 colors the rules are black on white, under a blue title" {
   }
 }
 
-test "a high tide is announced, with any sighting" {
-  var app = on_the_beach()
-  expect press(edit app, "w").contains("You wait. High tide: 3.0 m, ")
-  while app.game.sea.duck(12).last_seen is none { app.wait() }
-  expect press(edit app, "").contains("sighted!")
-  expect not press(edit app, "l").contains("High tide:")
-}
-
-test "the news names the duck that a tide brought into sight, or says how many" {
-  var app = on_the_beach(each(0..3))
-  for _ in 0..60 {
-    earlier = app.game.sea
-    screen = press(edit app, "w")
-    ducks = app.game.sea.ducks
-    match ducks.filter(duck => duck.last_seen != earlier.duck(duck.number).last_seen) {
-      [] => expect not screen.contains("sighted!")
-      [duck] => expect screen.contains(" No. {duck.number} sighted!")
-      several => expect screen.contains(" {several.size} ducks sighted!")
-    }
-  }
-}
-
 test "a find names and counts its ducks, and pictures the first three" {
   var game = Game(each(0..3)), total = 0
   while not game.is_won() {
@@ -330,21 +308,6 @@ test "a find names and counts its ducks, and pictures the first three" {
       .words()
       .filter_map(word => word.trim_chars(ascii_set(",.")).to_int())
     expect named == found.map(number => Int(number)) and screen.contains("makes {total} of 12.")
-  }
-}
-
-test "the title bar's forecast comes true, and the news gives that tide's wind" {
-  var app = on_the_beach(each(0..3))
-  for _ in 0..30 {
-    is_day = calendar.is_daylight(app.game.now)
-    (before, after) = (press(edit app, ""), press(edit app, "w"))
-    if not is_day { continue }  // That wait ended at dawn, and not at the tide.
-
-    tide = app.game.sea.diary.last() else panic("a tide has just come")
-    height = tide_table.metres(tide.height)
-    wind = if tide.wind is some(from) { "wind {from.letters}" } else { "calm" }
-    expect before.contains("Next high {height} at {calendar.clock(app.game.now)}")
-    expect after.contains("High tide: {height}, {wind}.")
   }
 }
 

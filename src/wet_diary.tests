@@ -1,4 +1,5 @@
 // Plays the wet diary by its keys, and reads it from an 80 by 24 screen with no colors.
+import ./almanac { mon, sat, sun, thu, tue }
 import ./app { App }
 import ./drift { Current }
 import ./game { with_other_secrets }
@@ -7,12 +8,6 @@ import ./notebook { Cell, Scatter, scatter_marks }
 import ./notebook_reader { Row, cursor_row, go_to }
 import ./players { Move }
 import ./screens { frame_after, on_the_beach, press }
-
-const thu = "Thu 4 14:55"
-const sat = "Sat 6 04:10"
-const sun = "Sun 7 05:00"
-const mon = "Mon 8 05:50"
-const tue = "Tue 9 06:40"
 
 fn Row.summary(self) -> Text { "{@wind} | {@cells.join(" ")}" }
 
@@ -199,44 +194,6 @@ test "the log can't be read from another cove or at night, and asking costs noth
   expect screen.contains(reason) and screen.contains(time)
   expect cursor_row(edit app).wind == "N?" and app.game.lookups == 0
   expect not press(edit app, "g").contains(reason)
-}
-
-test "a lookup that starts by day finishes after dusk, and its tide is announced" {
-  var app = on_the_beach()
-  _ = press(edit app, "lh".repeat(5))
-  _ = go_to(edit app, sat)
-  expect press(edit app, "a").contains("Wed 10, 20:00") and cursor_row(edit app).wind == "S"
-  expect press(edit app, "n").contains("You read the harbor log. High tide: 3.0 m")
-}
-
-const log_and_tide = "You read the harbor log. High tide: 3.3 m, wind NE. No. 3 sighted!"
-
-// The tide of 09:10 falls during the second lookup.
-fn after_two_lookups() -> App {
-  var app = on_the_beach()
-  expect press(edit app, "wwww").contains("Fri 12, 06:00")
-  for when in [sat, sun] {
-    _ = go_to(edit app, when)
-    _ = press(edit app, "a")
-  }
-
-  app
-}
-
-test "a tide is still announced after another lookup, or a look at the rules" {
-  var app = after_two_lookups()
-  _ = press(edit app, each("", "?n"))
-  _ = go_to(edit app, mon)
-  screen = press(edit app, "an")
-  expect screen.contains("Fri 12, 12:00") and screen.lines()[22].trim() == log_and_tide
-}
-
-test "once the beach has announced a tide, a later lookup doesn't repeat it" {
-  var app = after_two_lookups()
-  screen = press(edit app, "n")
-  expect screen.contains("Fri 12, 10:00") and screen.lines()[22].trim() == log_and_tide
-  _ = go_to(edit app, mon)
-  expect press(edit app, "an").lines()[22].trim() == "You read the harbor log."
 }
 
 test "in a dry game g and a refuse on every row" {
