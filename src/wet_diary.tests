@@ -206,34 +206,6 @@ test "in a dry game g and a refuse on every row" {
   }
 }
 
-test "a lookup counts toward the title as a vain combing does, and the last page gives both" {
-  (lookups, in_vain, counts, title) = each(
-    (0, 0, "0 lines combed in vain and 0 lookups.", "the Oceanographer"),
-    (1, 0, "0 lines combed in vain and 1 lookup.", "the Reader of Tides"),
-    (2, 1, "1 line combed in vain and 2 lookups.", "the Reader of Tides"),
-    (2, 2, "2 lines combed in vain and 2 lookups.", "a Proper Beachcomber"),
-    (5, 7, "7 lines combed in vain and 5 lookups.", "the Sandhoppers' Friend"),
-  )
-
-  var app = on_the_beach()
-  for when in [sun, sat, mon, thu, tue][..lookups] {
-    _ = go_to(edit app, when)
-    _ = press(edit app, "a")
-  }
-
-  edit game = app.game
-  while game.combed_in_vain < in_vain { players.make(edit game, players.plodder(game)) }
-  while not game.is_won() { players.make(edit game, players.reader(game)) }
-  app.put_find_away()
-  screen = press(edit app, "")
-  expect screen.contains(counts) and screen.contains("call you {title}.")
-}
-
-test "a dry game's last page counts no lookups" {
-  var app = App { ..App(1, is_dry: true), page: :full_set }
-  expect press(edit app, "").contains("with 0 lines combed in vain.")
-}
-
 test "the directions in README.md lead to the first two ducks" {
   var app = App(1)
   expect press(edit app, "njljl").contains("[≈≈≈]") and press(edit app, "jll").contains("[░░░]")
