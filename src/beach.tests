@@ -1,4 +1,4 @@
-import ./screens { as_shown, frame_after, on_the_beach, palettes, visible_text }
+import ./screens { as_shown, frame_after, on_the_beach, palettes, press, row_with, visible_text }
 
 const bare_sand = "·. "
 const open_water = "▔~≈- "
@@ -65,4 +65,25 @@ test "every kind of debris can be seen on every sand, wet, dry or awash, at ever
 
   // That's eight coves, three kinds of ground, and day, twilight and night.
   expect scenes.size == 8 * 3 * 3
+}
+
+test "every line is drawn beside its height, and no other row has debris" {
+  var app = on_the_beach()
+  screen = press(edit app, "l".repeat(each(0..8)), each((80, 24), (131, 47)))
+  for height in lowest..=highest {
+    cells = row_with(screen, tide_table.metres(height)).char_list()[15..45]
+    if not tide_table.is_under_water(height, app.game.now) {
+      expect cells.any(cell => cell is not ' ' | '.' | '·')
+        == (app.game.line_at(height) is not none)
+    }
+  }
+}
+
+test "what was seen beside a duck shows in its line" {
+  var app = on_the_beach()
+  kind = app.game.sea.duck(1).last_seen?.beside else panic("No. 1 has an escort")
+  expect press(edit app, "n").contains("beside {kind.title}")
+  screen = press(edit app, "nlll")
+  expect row_with(screen, "3.6 m").contains(scenery.picture(kind).0)
+  expect screen.contains("at 3.6 m with a")
 }

@@ -1,5 +1,6 @@
 import ./cargo { full_set }
 import ./drift { Tide }
+import ./screens { on_the_beach, press }
 import ./sea { Spot, Start }
 
 // A generated row and cove for each duck's pencil mark.
@@ -82,4 +83,25 @@ test "a duck that's sighted during a lookup is followed if no other was, and the
   var book = Notebook { following: before, cursor }
   book.after_lookup(two_ashore())
   expect book.following == after and book.cursor == cursor
+}
+
+test "Tab and Shift-Tab put the cursor on each sighting, and reading takes no time" {
+  (is_dry, mark) = each((true, "[ 1?]"), (false, "[░1?]"))
+  var app = on_the_beach(1, is_dry)
+  first = press(edit app, "n")
+  expect first.contains("saw No. 1 off") and first.contains("[ 1 ]")
+  expect press(edit app, "\t").contains("[ 2 ]")
+  expect press(edit app, "\x1b[Z") == first
+  expect press(edit app, "j ").contains(mark) and press(edit app, "s").contains("[ 1 ]")
+  screen = press(edit app, each("n", "\x1b"))
+  expect screen.contains("Wed 10, 08:00") and screen.contains("A line of")
+}
+
+test "the pencil refuses a tide before the sighting or still to come, and the old mark stays" {
+  var app = on_the_beach()
+  expect press(edit app, "njljljll n").contains("1 SW 3.6 m?")
+  (keys, reason) = each(("sk", "has been seen since"), ("j".repeat(9), "still to come, so nothing"))
+  expect press(edit app, "n{keys} ").contains(reason)
+  expect not press(edit app, each("j", "l", "s", "\t", "nn")).contains("pencilled in here")
+  expect press(edit app, "n").contains("1 SW 3.6 m?")
 }

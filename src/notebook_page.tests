@@ -6,7 +6,9 @@ import ./island { cove_name, faces }
 import ./notebook { Scatter, latest_tides, scatter_marks }
 import ./notebook_reader { Row, read_rows, red_bar_below }
 import ./players { Move }
-import ./screens { as_shown, frame_after, on_the_beach, painted, palettes, press, visible_text }
+import ./screens {
+  as_shown, frame_after, on_the_beach, painted, palettes, press, row_with, visible_text,
+}
 
 table Stroke | keys: Str {
   left       | "h"
@@ -266,4 +268,44 @@ test "on any day, a row's time and height are in the same columns" (day: Day) {
   row = frame.text()
   expect row[..8].trim() == date_in_row(time) and row[7..15] == " {calendar.clock(time)}  "
   expect row[15..20] == tide_table.metres(height_of(tide))
+}
+
+test "a dry notebook shows each tide's height, wind, current and windward coves" (seed: Int) {
+  var app = on_the_beach(seed, is_dry: true)
+  screen = press(edit app, "n" + "k".repeat(20), (80, 30))
+  for number, tide in app.game.sea.diary {
+    row = screen.lines()[3 + number]
+    [_, _, _, height, _, _, wind, current, ..] = row.words().list() else panic("a short row")
+    expect height == "{tide.height / 10}.{tide.height % 10}"
+    expect wind == (tide.wind?.letters else "calm")
+    expect current.count("→") - current.count("←") == tide.current
+    for cove in Point.all {
+      expect (row.char_list().get(49 + 4 * Int(cove)) == '≈') == faces(cove, tide.wind)
+    }
+  }
+
+  expect screen.lines()[3 + app.game.sea.diary.size].contains("the next tide")
+}
+
+test "the notebook names a red bar that's below the page" {
+  var app = on_the_beach()
+
+  // No. 2 was seen at 3.9 m on Fri 5, and the next tide that was as high came 19 tides later.
+  screen = press(edit app, "w".repeat(30) + "n\t")
+  expect screen.contains("›Fri 5  15:45  3.9 m") and not screen.contains("■")
+  expect screen.contains("Red bar ↓ Mon 15 11:40")
+}
+
+test "a mark shows even in a cell that other ducks share" {
+  var app = on_the_beach()
+  _ = press(edit app, "n")
+  app.notebook.marks[2] = Cell { tide: 18, cove: :north }
+  app.notebook.cursor = Cell { tide: 18, cove: :north }
+  expect press(edit app, " ").contains("[ 1?]")
+}
+
+test "one duck's mark doesn't hide the line from a player who is tracing another" {
+  var app = on_the_beach()
+  row = row_with(press(edit app, "njljl \t"), " Sat 6  16:35")
+  expect row.char_list()[60..63] == ['≈', '1', '?']
 }

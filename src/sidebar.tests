@@ -1,5 +1,7 @@
+import ./almanac { sun }
 import ./app { App }
 import ./notebook { Cell, Scatter, latest_tides, scatter_marks }
+import ./notebook_reader { cursor_row, go_to }
 import ./players { Move }
 import ./screens { as_shown, frame_after, on_the_beach, palettes, press, visible_text }
 
@@ -86,4 +88,40 @@ test "the chart puts each cove on its own side of the island" {
       }
     }
   }
+}
+
+test "the sidebar shows where the player is, and gives no duck away" (seed: Int) {
+  var app = on_the_beach(seed)
+  screen = press(edit app, "l")
+  expect screen.contains("[SE]") and screen.contains("In the bag: 0 of 12")
+  for duck in app.game.sea.ducks {
+    expect screen.contains(
+      "{duck.number} {if duck.last_seen is none { "no word" } else { "sighted" }}"
+    )
+  }
+}
+
+test "a pencil mark is listed by the beach, until its duck is bagged or its line is swept" {
+  var app = on_the_beach()
+
+  // No. 1 landed in the south-east, but the next tide was just as high, and took it two coves on.
+  expect press(edit app, "njljl n").contains("1 swept!")
+  expect press(edit app, "njll n").contains("1 SW 3.6 m?")
+  (keys, note) = each(("lll  ", "1 ✓ bagged"), ("wwwwwwwwwwwwww", "1 swept!"))
+  expect press(edit app, keys).contains(note)
+}
+
+test "a mark where no line was left is listed as afloat, until it's rubbed out" {
+  var app = on_the_beach()
+  expect press(edit app, each("n n", "njl n")).contains(" 1 afloat?")
+  expect press(edit app, "n n").contains(" 1 sighted")
+}
+
+test "a mark on an unknown cell is listed as a line, until the cove is visited" {
+  (cove, walk, afterward) = each((Point.west, "llll", "afloat?"), (:south_west, "lll", "SW 3.6 m?"))
+  var app = on_the_beach()
+  _ = go_to(edit app, sun, cove)
+  expect not press(edit app, " ").contains("blew") and cursor_row(edit app).cursor_cell() == "░1?"
+  expect press(edit app, "n").contains(" 1 {cove.letters} 3.6 m?")
+  expect press(edit app, walk).contains(" 1 {afterward}")
 }

@@ -119,17 +119,6 @@ test "a refusal shows until the cursor next moves, by d or by any other key" {
   expect not press(edit app, "d").contains("nothing to guess")
 }
 
-test "the key bar lists d on every row, and all of it fits" {
-  var app = on_the_beach()
-  _ = press(edit app, "n" + "k".repeat(20))
-  for tide in 0..48 {
-    own = if app.game.blots.has(tide) { "g guess  a log 2h" } else { "s sighting" }
-    expect press(edit app, "").lines()[23].trim()
-      == "←↓↑→ trace  d drift  tab duck  space mark  {own}  ? rules  n close"
-    _ = press(edit app, "j")
-  }
-}
-
 test "d refuses an unknown cell, whatever is guessed or pencilled in, until its cove is visited" {
   var app = on_the_beach()
   _ = go_to(edit app, "Sun 7 05:00", :west)

@@ -34,15 +34,6 @@ test "the three rows start with just the landing's cove, and each cove that's vi
   ]
 }
 
-test "a mark on an unknown cell is listed as a line, until the cove is visited" {
-  (cove, walk, afterward) = each((Point.west, "llll", "afloat?"), (:south_west, "lll", "SW 3.6 m?"))
-  var app = on_the_beach()
-  _ = go_to(edit app, sun, cove)
-  expect not press(edit app, " ").contains("blew") and cursor_row(edit app).cursor_cell() == "░1?"
-  expect press(edit app, "n").contains(" 1 {cove.letters} 3.6 m?")
-  expect press(edit app, walk).contains(" 1 {afterward}")
-}
-
 test "a sighting on a blotted row says that there's no line, under a mark or a guess too" {
   is_dry = each(false, true)
   var app = on_the_beach(1, is_dry)
