@@ -1,4 +1,4 @@
-import ./almanac
+import ./almanac { thu, tue }
 import ./app { App }
 import ./game { Game }
 import ./notebook_reader { go_to }
@@ -131,4 +131,26 @@ test "a clue that's traced as it says always fits the true current" (
 
 test "that holds for a player who first waits for a few tides" {
   expect_clues_to_fit(each(0..40), List.filled(each(1, 2, 5, 12), Move.wait))
+}
+
+test "a blotted current has a clue, which shows while the cursor is on its row" {
+  var app = on_the_beach()
+  expect go_to(edit app, thu).arrows == "▒▒"
+  screen = press(edit app, "")
+  expect screen.contains("Clue: a blue barrel was afloat off SE just before this tide.")
+  expect screen.contains("haven't come across it") and screen.contains("onto Lantern Cove")
+  expect not press(edit app, each("j", "k")).contains("Clue")
+  expect go_to(edit app, tue).arrows == "▒▒"
+  expect press(edit app, "").contains("Clue: an orange buoy was afloat off N just")
+}
+
+test "the barrel's first sighting is kept, and it leads to No. 4" {
+  var app = on_the_beach()
+  _ = press(edit app, each("ll", "lllh"))
+  _ = go_to(edit app, thu)
+  expect press(edit app, "").contains("You first saw it on S at 3.9 m, on Wed 10 at 10:00.")
+  expect press(edit app, "nll" + "j".repeat(14)).contains("(W)")
+  while app.standing < 41 { _ = press(edit app, "k") }
+  expect press(edit app, "").contains("at 4.1 m")
+    and press(edit app, " ").contains("You bag No. 4.")
 }

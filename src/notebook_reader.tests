@@ -23,6 +23,9 @@ pub fn Row.has_red_bar(self) -> Bool { @bar.any(glyph => glyph.char == '■') }
 
 pub fn Row.cursor_cell(self) -> Text? { @cells[Int(try @bracketed)] }
 
+// Returns the wind and the cells, as in "N? | 9 ~~? ≈≈≈ ·? ·? ·? ·? ~~?".
+pub fn Row.summary(self) -> Text { "{@wind} | {@cells.join(" ")}" }
+
 // Returns the date and time of the red bar that the page has no room for.
 pub fn red_bar_below(lines: [Text]) -> Text? { (try lines[1].cut_text("Red bar ↓").1).trim() }
 
