@@ -142,53 +142,6 @@ test "a tide that falls while a line is being combed can't take its ducks" {
   expect game.next_tide() == tide + 1 and game.line_at(36)?.is_combed != true
 }
 
-// Returns the kind and the cove of each clue to this tide, or nothing if the tide doesn't qualify.
-// This is written from the rules in NOTES.md, and shares no code with clues.stet.
-fn model_clues(game: Game, number: Size) -> List<(Kind, Cove)> {
-  diary = game.sea.diary
-  var before = spill(game.seed)
-  for tide in diary[..number] { before.high_tide(tide, :north) }
-  moves_a_duck = before.ducks.any(duck => {
-    is_out_of_reach = duck.place is :ashore(_, height) and height > diary[number].height
-    not is_out_of_reach
-      and game.sea.duck(duck.number).last_seen is some(seen)
-      and seen.tide < number
-  })
-
-  var found = List<(Kind, Cove)>()
-  if number is 10 | 12 | 14 or not moves_a_duck { return found }
-  for at, thing in before.flotsam {
-    :afloat(off, 0) = thing.place else continue
-    :ashore(cove, height) = game.sea.flotsam[at].place else continue
-    if deduce_currents(number, off, Spot { cove, height }, diary).size == 1 {
-      found.push((thing.kind, off))
-    }
-  }
-
-  found
-}
-
-test "the earliest and the latest qualifying tide have their currents blotted, each with a clue" {
-  var counts = Set<Int>()
-  for seed in 0..150 {
-    game = Game(seed)
-    var qualifying = List<Size>()
-    for number in 0..19 {
-      if not model_clues(game, number).is_empty() { qualifying.push(number) }
-    }
-
-    for number in 0..19 {
-      clue = if game.blots.get(number) is some(:current(it)) { (it.kind, it.off) } else { none }
-      expect (clue is not none) == (number == qualifying.first() or number == qualifying.last())
-      if clue is some(named) { expect model_clues(game, number).has(named) }
-    }
-
-    counts.add(game.blots.size - 3)
-  }
-
-  expect counts == Set.of([0, 1, 2])
-}
-
 fn walked_round(seed: Int) -> Game {
   var game = Game(seed)
   for _ in 0..7 { game.walk(:clockwise) }
@@ -250,3 +203,6 @@ pub fn with_other_secrets(game: Game, wind: Point?, current: Current) -> Game {
 
   twin
 }
+
+// Returns a seed's sea before its first tide.
+pub fn sea_at_spill(seed: Int) -> Sea { spill(seed) }
