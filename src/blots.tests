@@ -85,7 +85,7 @@ fn App.three_rows(edit self) -> List<Text> {
   rows
 }
 
-test "the three rows start with just the landing's cove, and each cove that's visited fills in" {
+test "the three rows start with their sightings and the landing's cove, and each visit fills in more" {
   var app = on_the_beach()
   expect app.three_rows() == [
     "▒▒▒▒ | 7 ░░░ · ░░░ ░░░ ░░░ 10 ░░░",

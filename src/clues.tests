@@ -129,7 +129,7 @@ test "a clue that's traced as it says always fits the true current" (
   expect_clues_to_fit(seed, List.filled(waits % 32, Move.wait) + moves)
 }
 
-test "that holds for a player who first waits for a few tides" {
+test "a clue fits the true current for a player who first waits for a few tides" {
   expect_clues_to_fit(each(0..40), List.filled(each(1, 2, 5, 12), Move.wait))
 }
 

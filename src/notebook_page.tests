@@ -1,10 +1,10 @@
 // Each test reads the page at some point in a game, after some keys, in one of the palettes.
-import ./almanac
+import ./almanac { sat }
 import ./app { App }
 import ./cargo { Duck }
 import ./island { cove_name, faces }
 import ./notebook { Scatter, latest_tides, scatter_marks }
-import ./notebook_reader { Row, read_rows, red_bar_below }
+import ./notebook_reader { Row, go_to, read_rows, red_bar_below, rows_shown }
 import ./players { Move }
 import ./screens {
   as_shown, frame_after, on_the_beach, painted, palettes, press, row_with, visible_text,
@@ -58,10 +58,15 @@ fn date_in_row(time: Time) -> Text {
 }
 
 test "each row shows its own tide, and the cursor is always in sight" (visit: Visit) {
-  Page { app, rows, .. } = visit.page()
+  Page { app, rows, lines } = visit.page()
   cursor = app.notebook.cursor
-  clue_rows = if app.game.blots.get(cursor.tide) is some(:current(_)) { 2 } else { 0 }
-  expect rows.size + clue_rows >= 18 and rows.any(row => row.has_cursor)
+  has_clue = app.game.blots.get(cursor.tide) is some(:current(_))
+  has_warning = lines.any(line => line.contains("It moved after you landed"))
+  clue_rows = if not has_clue { 0 } else if has_warning { 3 } else { 2 }
+
+  // Three lines are above the rows, and three are below the clue.
+  expect rows.size == min(lines.size - 6 - clue_rows, notebook.row_count(app.game.sea))
+  expect rows.any(row => row.has_cursor)
   for at, row in rows {
     number = app.notebook.top_row + at
     time = almanac.time_of(number)
@@ -308,4 +313,15 @@ test "one duck's mark doesn't hide the line from a player who is tracing another
   var app = on_the_beach()
   row = row_with(press(edit app, "njljl \t"), " Sat 6  16:35")
   expect row.char_list()[60..63] == ['≈', '1', '?']
+}
+
+test "a clue takes a row from the tides for each of its lines, and the cursor stays in sight" {
+  var app = on_the_beach(46)
+  _ = press(edit app, "wwwwwllllllll")
+  for (when, clue_rows, tides) in [("Wed 10 07:30", 3, 15), ("Fri 5 15:45", 2, 16), (sat, 0, 18)] {
+    expect go_to(edit app, when).when == when and rows_shown(edit app).size == tides
+    under_tides = press(edit app, "").lines()[3 + tides..21]
+    expect under_tides.size == clue_rows and under_tides.all(line => not line.is_blank())
+    expect under_tides.any(line => line.starts_with(" Clue:")) == (clue_rows > 0)
+  }
 }

@@ -198,7 +198,7 @@ test "from every cell, d does just what a player can do by hand from the screen"
   expect_steps_as_by_hand(game, book)
 }
 
-test "that holds after weeks, when a spring tide's line can outlast the next springs" {
+test "d steps as by hand after weeks, when a spring tide's line can outlast the next springs" {
   var game = Game(each(1, 2))
   while game.sea.diary.size < 90 { game.wait() }
   expect_steps_as_by_hand(game, Notebook {})
