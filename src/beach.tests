@@ -87,3 +87,11 @@ test "what was seen beside a duck shows in its line" {
   expect row_with(screen, "3.6 m").contains(scenery.picture(kind).0)
   expect screen.contains("at 3.6 m with a")
 }
+
+test "a line with two big things shows both, and the footer names the first" {
+  var app = on_the_beach()
+  screen = press(edit app, "h")
+  expect screen.contains("A line of driftwood at 3.2 m with an orange buoy and more.")
+  line = row_with(screen, "3.2 m")
+  expect line.contains("◀█▶") and line.contains("■■╸")
+}

@@ -126,6 +126,12 @@ test "a sighting's cell stays filled in once its duck is seen again, and no othe
     and cursor_row(edit app).bracketed == :north_east
 }
 
+test "a sighting at the landing fills in its cell, even if the notebook isn't opened" {
+  var app = on_the_beach()
+  expect press(edit app, "wwwww").contains("No. 3 sighted!")
+  expect go_to(edit app, sun).cells[..2] == ["·", "░░░"]
+}
+
 test "a line that's swept before its cove is visited leaves its cell unknown" {
   (waits, clock, third) = each((5, "09:10", "░░░"), (4, "06:00", "≈≈≈"))
   var app = on_the_beach()

@@ -6,6 +6,9 @@ import ./notebook_reader { cursor_row, go_to }
 import ./screens { on_the_beach, press }
 import ./tide_table
 
+// The news is the line above the key bar, on a screen of 24 rows.
+fn news_in(screen: Str) -> Text { screen.lines()[22].trim() }
+
 test "a high tide is announced, with any sighting" {
   var app = on_the_beach()
   expect press(edit app, "w").contains("You wait. High tide: 3.0 m, ")
@@ -43,6 +46,19 @@ test "the title bar's forecast comes true, and the news gives that tide's wind" 
   }
 }
 
+test "a tide that falls during a find is announced on the beach, until the player steps away" {
+  var app = on_the_beach()
+  expect press(edit app, "lh".repeat(4)).contains("Wed 10, 16:00")
+  while app.standing > 34 { _ = press(edit app, "j") }
+  expect press(edit app, "").contains(" at 3.4 m")
+  find = press(edit app, " ")
+  expect find.contains("You bag No. 10.") and find.contains("That makes 1 of 12.")
+  expect not find.contains("tide")
+  beach = press(edit app, " ")
+  expect beach.contains("Wed 10, 20:00") and news_in(beach) == "High tide: 3.0 m, wind N."
+  expect news_in(press(edit app, "\x1b[A")) == ""
+}
+
 test "a lookup that starts by day finishes after dusk, and its tide is announced" {
   var app = on_the_beach()
   _ = press(edit app, "lh".repeat(5))
@@ -70,15 +86,23 @@ test "a tide is still announced after another lookup, or a look at the rules" {
   _ = press(edit app, each("", "?n"))
   _ = go_to(edit app, mon)
   screen = press(edit app, "an")
-  expect screen.contains("Fri 12, 12:00") and screen.lines()[22].trim() == log_and_tide
+  expect screen.contains("Fri 12, 12:00") and news_in(screen) == log_and_tide
+}
+
+test "a tide is still announced after a lookup that's refused" {
+  var app = after_two_lookups()
+  expect press(edit app, "a")
+    .contains("There's no blot on this row, so there's nothing to look up.")
+  screen = press(edit app, "n")
+  expect screen.contains("Fri 12, 10:00") and news_in(screen) == log_and_tide
 }
 
 test "once the beach has announced a tide, a later lookup doesn't repeat it" {
   var app = after_two_lookups()
   screen = press(edit app, "n")
-  expect screen.contains("Fri 12, 10:00") and screen.lines()[22].trim() == log_and_tide
+  expect screen.contains("Fri 12, 10:00") and news_in(screen) == log_and_tide
   _ = go_to(edit app, mon)
-  expect press(edit app, "an").lines()[22].trim() == "You read the harbor log."
+  expect news_in(press(edit app, "an")) == "You read the harbor log."
 }
 
 // Each of these starts and ends on the beach at Ferry Sands, where the harbor log is kept.
@@ -102,7 +126,7 @@ fn expect_each_tide_told_once(seed: Int, errands: [Errand]) {
       app.notebook.cursor.tide = tide
     }
 
-    news = press(edit app, "{key}").lines()[22]
+    news = news_in(press(edit app, "{key}"))
     if app.page is not :beach or app.game.now == last_seen { continue }
     tide = almanac.latest(app.game.now)
     match tide - almanac.latest(last_seen) {

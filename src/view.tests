@@ -1,5 +1,11 @@
 // What holds across the pages: their keys, their layout, and leaving the game.
+import ./notebook_reader { cursor_row }
 import ./screens { as_shown, frame_after, on_the_beach, palettes, press }
+
+// Unlike `press`, this keeps one session, so that it can be resized or asked if it has quit.
+fn render(edit session: ui.Session, edit app: App) -> Frame {
+  session.render((edit provider) => with ui.View = edit provider { show(edit app) })
+}
 
 test "arrows and letters walk round the island" {
   var app = on_the_beach()
@@ -33,7 +39,7 @@ test "q asks first" {
 test "q leaves at once from the full set" {
   var app = App { ..App(1), page: :full_set }, session = ui.Session.new((80, 24))
   session.send_keys("q")
-  _ = session.render((edit provider) => with ui.View = edit provider { show(edit app) })
+  _ = render(edit session, edit app)
   expect session.has_quit()
 }
 
@@ -72,4 +78,27 @@ test "the key bar lists d on every row, and all of it fits" {
       == "←↓↑→ trace  d drift  tab duck  space mark  {own}  ? rules  n close"
     _ = press(edit app, "j")
   }
+}
+
+test "q only closes the notebook, and Escape goes back from the rules or from leaving" {
+  var app = App(1)
+  beach = press(edit app, "\r")
+  expect beach.contains("A line of") and beach.contains("Wed 10, 08:00")
+  expect press(edit app, "n").contains("Ducks sighted") and press(edit app, "q") == beach
+  expect press(edit app, "q").contains("Take the ferry home?") and press(edit app, "\x1b") == beach
+  expect press(edit app, "?").contains("LINES ON THE BEACH") and press(edit app, "\x1b") == beach
+}
+
+test "keys do nothing while the terminal is too small, and then the notebook is as it was" {
+  var app = App(1), session = ui.Session.new((80, 24))
+  session.send_keys("n\x1b[Bg")
+  before = render(edit session, edit app)
+  session.resize((79, 24))
+  expect render(edit session, edit app).text().contains("needs a terminal of 80 by 24")
+  session.send_keys("\x1b[B\x1b[Bg")
+  _ = render(edit session, edit app)
+  session.resize((80, 24))
+  expect render(edit session, edit app).runs() == before.runs()
+  row = cursor_row(edit app)
+  expect row.when == "Sat 6 04:10" and row.wind == "N?" and row.bracketed == :north_east
 }
