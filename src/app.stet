@@ -8,10 +8,25 @@ import ./words
 
 pub type Page = rules | wet_rules | beach | notebook | find(List<Number>) | full_set | leaving
 
+// All that the player can do in the notebook.
+pub type NotebookAction =
+  | open
+  | move_across(Direction)
+  | move_down(Int)
+  | back_to_sighting
+  | follow_next
+  | follow_previous
+  | drift
+  | toggle_mark
+  | step_guess
+  | look_up
+
 pub data App {
   game: Game,
   page: Page = :rules,
   notebook: Notebook = Notebook {},
+  // Why the last action in the notebook was refused, if it was.
+  notebook_refusal: Text? = none,
   // The line that the player is beside. Moving between a cove's lines takes no time.
   standing: Height = highest,
   // What came of the last action. It may speak of "this line", so a step clears it.
@@ -27,11 +42,6 @@ pub fn App.new(seed: Int, is_dry: Bool = false) -> App {
   var app = App { game: Game(seed, is_dry) }
   app.step_to_nearest(_ => true)
   app
-}
-
-pub fn App.open_notebook(edit self) {
-  @notebook.open(@game.sea)
-  @page = :notebook
 }
 
 // Moves to the nearest line whose height is allowed, if there is one.
@@ -84,17 +94,40 @@ pub fn App.comb(edit self) {
   if not found.is_empty() { @page = :find(found) }
 }
 
-pub fn App.look_up(edit self) {
-  coming = @game.next_tide()
-  @game.look_up(@notebook.cursor.tide) catch reason {
-    @notebook.refusal = :lookup(reason)
-    return
-  }
-
-  @notebook.after_lookup(@game.sea)
-  @look_around(coming, "You read the harbor log.")
-}
-
 pub fn App.put_find_away(edit self) {
   @page = if @game.is_won() { :full_set } else { :beach }
+}
+
+pub fn App.open_notebook(edit self) {
+  @use_notebook(:open)
+  @page = :notebook
+}
+
+pub fn App.use_notebook(edit self, action: NotebookAction) { @notebook_refusal = @attempt(action) }
+
+// Returns why the action was refused, or none if it was done.
+fn App.attempt(edit self, action: NotebookAction) -> Text? {
+  match action {
+    :open => @notebook.open(@game.sea)
+    :move_across(direction) => @notebook.move_across(direction)
+    :move_down(rows) => @notebook.move_down(rows, @game.sea)
+    :back_to_sighting => @notebook.back_to_sighting(@game.sea)
+    :follow_next => @notebook.follow_next(@game.sea)
+    :follow_previous => @notebook.follow_previous(@game.sea)
+    :drift => @notebook.drift(@game) catch reason { return words.drift_refusal(reason) }
+    :toggle_mark => @notebook.toggle_mark(@game.sea) catch reason {
+      return words.pencil_refusal(reason)
+    }
+    :step_guess => @notebook.step_guess(@game.blots) catch _ { return words.nothing_to_guess }
+    :look_up => @look_up() catch reason { return words.lookup_refusal(reason) }
+  }
+
+  none
+}
+
+fn App.look_up(edit self) {
+  coming = @game.next_tide()
+  @game.look_up(@notebook.cursor.tide)
+  @notebook.after_lookup(@game.sea)
+  @look_around(coming, "You read the harbor log.")
 }

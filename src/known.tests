@@ -17,8 +17,8 @@ fn expect_same_pages(take app: App, secrets: Secrets, cove: Cove) {
   expect frame_after(edit real, "").runs() == frame_after(edit twin, "").runs()
   for tide in real.game.blots.keys() {
     real.open_notebook()
-    real.notebook.cursor = Cell { tide, cove }
-    (twin.page, twin.notebook) = (real.page, real.notebook)
+    twin.open_notebook()
+    (real.notebook.cursor, twin.notebook.cursor) = (Cell { tide, cove }, Cell { tide, cove })
     for keys in ["", " ", "g", "n"] {
       expect frame_after(edit real, keys).runs() == frame_after(edit twin, keys).runs()
     }

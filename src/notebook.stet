@@ -4,7 +4,7 @@ import ./blots { Blot }
 import ./cargo { Number, Sighting }
 import ./clues
 import ./drift { Current, Place, Tide, drifted }
-import ./game { Direction, Game, LookupRefusal }
+import ./game { Direction, Game }
 import ./island { Cove, Point, faces }
 import ./sea { Sea }
 import ./tide_table { height_of }
@@ -26,14 +26,8 @@ pub type DriftRefusal =
   | unknown_cell
   | blotted_current(Size)
 
-// Why a key did nothing.
-pub type Refusal =
-  | no_duck
-  | before_sighting
-  | still_to_come
-  | nothing_to_guess
-  | lookup(LookupRefusal)
-  | drift(DriftRefusal)
+pub type PencilRefusal = no_duck | before_sighting | still_to_come
+pub data NothingToGuess {}
 
 pub data Notebook {
   following: Number? = none,
@@ -41,8 +35,6 @@ pub data Notebook {
   top_row: Size = 0,
   marks: Map<Number, Cell> = Map(),
   guesses: Map<Size, Guess> = Map(),
-  // This is kept until the cursor moves, or the notebook is opened again.
-  refusal: Refusal? = none,
 }
 
 pub fn row_count(sea: Sea) -> Size { sea.diary.size + tides_ahead }
@@ -138,7 +130,6 @@ fn Notebook.follow(edit self, duck: Number?, sea: Sea) {
 }
 
 pub fn Notebook.back_to_sighting(edit self, sea: Sea) {
-  @refusal = none
   number = @following else return
   if leads(sea).get(number) is some(seen) { @cursor = cell_of(seen) }
 }
@@ -157,17 +148,14 @@ pub fn Notebook.follow_previous(edit self, sea: Sea) {
 
 // The notebook opens where it was left, unless that duck has been found since.
 pub fn Notebook.open(edit self, sea: Sea) {
-  @refusal = none
   if not (@following is some(number) and leads(sea).has(number)) { @follow_next(sea) }
 }
 
 pub fn Notebook.move_across(edit self, direction: Direction) {
-  @refusal = none
   @cursor.cove = @cursor.cove.turned(direction.steps)
 }
 
 pub fn Notebook.move_down(edit self, rows: Int, sea: Sea) {
-  @refusal = none
   @cursor.tide = (@cursor.tide + rows).clamp(0, row_count(sea) - 1)
 }
 
@@ -176,14 +164,14 @@ pub fn Notebook.drift(edit self, game: Game) {
   spec diary = game.sea.diary
 
   // It steps just when the tide that carried the thing on has come, and no blot hides the way.
-  claim (@refusal is none)
+  claim succeeds
     == (from.tide < diary.size
       and from.has_line(game) is not none
       and any tide in from.tide + 1..diary.size {
         is_next_to_carry(tide, from, diary) and game.blots.get(tide) is not some(:current(_))
       })
 
-  claim if @refusal is none {
+  claim if succeeds {
     from.tide < @cursor.tide < diary.size
       and is_next_to_carry(@cursor.tide, from, diary)
       and Int(@cursor.cove) == (Int(from.cove) + diary[@cursor.tide].current).floor_mod(8)
@@ -192,19 +180,14 @@ pub fn Notebook.drift(edit self, game: Game) {
   }
 
   // The player is never led astray: the sea itself took a thing from that cell to this one.
-  claim if @refusal is none {
+  claim if succeeds {
     drifted(place_in(from, diary), diary[..@cursor.tide + 1], from.tide + 1)
       == place_in(@cursor, diary)
   }
 
-  claim identical(self, Notebook { ..old self, cursor: @cursor, refusal: @refusal })
+  claim identical(self, Notebook { ..old self, cursor: @cursor })
 
-  @cursor = @cursor.next(game) catch reason {
-    @refusal = :drift(reason)
-    return
-  }
-
-  @refusal = none
+  @cursor = @cursor.next(game)
 }
 
 pub fn Notebook.scroll_to_cursor(edit self, rows_shown: Size, sea: Sea) {
@@ -213,19 +196,10 @@ pub fn Notebook.scroll_to_cursor(edit self, rows_shown: Size, sea: Sea) {
   @top_row = near_cursor.clamp(0, max(row_count(sea) - rows_shown, 0))
 }
 
-// A mark has to be where it will show, or it would take the old one's place unseen.
-fn Notebook.pencil_refusal(self, sea: Sea) -> Refusal? {
-  number = @following else return :no_duck
-  seen = leads(sea).get(number) else return :no_duck
-  if @cursor.tide < seen.tide { return :before_sighting }
-  if @cursor.tide >= sea.diary.size { return :still_to_come }
-  none
-}
-
 // Pencils the followed duck in at the cursor, or rubs it out if it's there already.
 pub fn Notebook.toggle_mark(edit self, sea: Sea) {
   // The pencil works on every tide from a missing duck's last sighting until now.
-  claim (@refusal is none)
+  claim succeeds
     == (@following is some(number)
       and sea.duck(number).place is not :bagged
       and sea.duck(number).last_seen is some(seen)
@@ -234,7 +208,7 @@ pub fn Notebook.toggle_mark(edit self, sea: Sea) {
   // A mark is only lost by rubbing it out, or to a new one that counts.
   claim every number: Number {
     was = (old self).mark(number, sea)
-    if @refusal is not none or number != @following {
+    if fails or number != @following {
       @mark(number, sea) == was
     } else {
       @mark(number, sea) == if was == @cursor { none } else { @cursor }
@@ -243,9 +217,12 @@ pub fn Notebook.toggle_mark(edit self, sea: Sea) {
 
   claim @cursor == old @cursor and @following == old @following
 
-  @refusal = @pencil_refusal(sea)
-  if @refusal is not none { return }
-  number = @following else panic("the pencil refuses if no duck is followed")
+  number = @following else fail PencilRefusal.no_duck
+  seen = leads(sea).get(number) else fail PencilRefusal.no_duck
+
+  // A mark has to be where it will show, or it would take the old one's place unseen.
+  if @cursor.tide < seen.tide { fail PencilRefusal.before_sighting }
+  if @cursor.tide >= sea.diary.size { fail PencilRefusal.still_to_come }
   if @marks.get(number) == @cursor {
     _ = @marks.swap_remove(number)
   } else {
@@ -263,19 +240,14 @@ fn possible_guesses(blot: Blot) -> List<Guess> {
 // Steps the cursor's blot to its next guess, or from the last one to none. This is given only the
 // blots, so it can't judge a guess.
 pub fn Notebook.step_guess(edit self, blotted: Map<Size, Blot>) {
-  claim (@refusal is none) == blotted.has(@cursor.tide)
+  claim succeeds == blotted.has(@cursor.tide)
   claim every tide: Size {
-    @guesses.get(tide) == (old @guesses).get(tide) or (tide == @cursor.tide and @refusal is none)
+    @guesses.get(tide) == (old @guesses).get(tide) or (tide == @cursor.tide and succeeds)
   }
 
   claim @cursor == old @cursor and @marks == old @marks
 
-  @refusal = none
-  blot = blotted.get(@cursor.tide) else {
-    @refusal = :nothing_to_guess
-    return
-  }
-
+  blot = blotted.get(@cursor.tide) else fail NothingToGuess {}
   guesses = possible_guesses(blot)
   at = guesses.find_where(guess => guess == @guesses.get(@cursor.tide))
   if guesses.get(if at is some(current) { current + 1 } else { 0 }) is some(next) {
@@ -287,7 +259,6 @@ pub fn Notebook.step_guess(edit self, blotted: Map<Size, Blot>) {
 
 // The cursor's row has been restored, and stays in view.
 pub fn Notebook.after_lookup(edit self, sea: Sea) {
-  @refusal = none
   _ = @guesses.swap_remove(@cursor.tide)
 
   // If there was no duck to follow, a tide may have brought one into sight meanwhile.

@@ -63,8 +63,7 @@ test "with every sighted duck in the bag, there's none to follow" {
   _ = sea.comb(Spot { cove: :north, height: 35 })
   book.open(sea)
   expect book.following is none and book.mark(3, sea) is none
-  book.toggle_mark(sea)
-  expect book.refusal == :no_duck
+  expect book.toggle_mark(sea) fails :no_duck
 }
 
 test "the cursor stays on the page, and in sight" (moves: List<i8>) {

@@ -224,7 +224,7 @@ test "the words above and below the grid are true" (visit: Visit) {
     some(tide) if faces(book.cursor.cove, tide.wind) =>
       "onto {cove}, and this tide left a line at {tide_table.metres(tide.height)}"
     some(_) => "No wind blew onto {cove}"
-  }) or book.refusal is not none
+  }) or app.notebook_refusal is not none
 }
 
 test "in 16 colors the page is white, with no gray or cyan, and yellow only for the followed duck" (

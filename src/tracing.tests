@@ -3,7 +3,7 @@ import ./app { App }
 import ./drift { Current }
 import ./game { Game }
 import ./island { Point }
-import ./notebook { Cell, Guess, Notebook, Scatter, latest_tides, scatter_marks }
+import ./notebook { Cell, DriftRefusal, Guess, Notebook, Scatter, latest_tides, scatter_marks }
 import ./notebook_reader { Row, cursor_row, go_to, read_rows, rows_shown }
 import ./players { Move }
 import ./screens { as_shown, frame_after, on_the_beach, press }
@@ -96,8 +96,8 @@ test "d leaves a pencil mark and the list alone, and does nothing on the beach" 
   expect row.when == "Tue 9 19:05" and row.bracketed == :south_east and row.cursor_cell() == "11≈"
   expect press(edit app, "n") == beach
 
-  book = app.notebook
-  expect press(edit app, "d") == beach and app.notebook == book
+  (book, refusal) = (app.notebook, app.notebook_refusal)
+  expect press(edit app, "d") == beach and app.notebook == book and app.notebook_refusal == refusal
 }
 
 test "d goes straight down if there's no current" {
@@ -160,18 +160,18 @@ fn step_by_hand(from: Cell, rows: [Row]) -> Cell? {
 
 // Tries d from every cell, with this notebook's marks and guesses.
 fn expect_steps_as_by_hand(game: Game, book: Notebook) {
-  var blank = App { game }
+  var app = App { game }
   size = (80, 6 + notebook.row_count(game.sea))
-  rows = read_rows(as_shown(frame_after(edit blank, "n" + "k".repeat(size.1), size), :no_color))
+  rows = read_rows(as_shown(frame_after(edit app, "n" + "k".repeat(size.1), size), :no_color))
   expect rows.size == notebook.row_count(game.sea)
   for tide in 0..rows.size {
     for cove in Point.all {
       before = Notebook { ..book, cursor: Cell { tide, cove } }
-      var after = copy before
-      after.drift(game)
+      app.notebook = before
+      app.use_notebook(:drift)
       next = step_by_hand(before.cursor, rows)
-      expect (after.refusal is none) == (next is not none)
-      expect after == Notebook { ..before, cursor: next else before.cursor, refusal: after.refusal }
+      expect (app.notebook_refusal is none) == (next is not none)
+      expect app.notebook == Notebook { ..before, cursor: next else before.cursor }
     }
   }
 }
@@ -204,6 +204,12 @@ test "d steps as by hand after weeks, when a spring tide's line can outlast the 
   expect_steps_as_by_hand(game, Notebook {})
 }
 
+fn drift_until_refused(edit book: Notebook, game: Game) -> DriftRefusal {
+  loop {
+    book.drift(game) catch reason { return reason }
+  }
+}
+
 test "in a dry diary, d leads from each sighting to where that duck is now" (
   seed: Int,
   moves: List<Move>,
@@ -212,11 +218,11 @@ test "in a dry diary, d leads from each sighting to where that duck is now" (
   for move in moves { players.make(edit game, move) }
   for number, seen in notebook.leads(game.sea) {
     var book = Notebook { cursor: notebook.cell_of(seen) }
-    while book.refusal is none { book.drift(game) }
+    refusal = drift_until_refused(edit book, game)
     Cell { tide, cove } = book.cursor
-    expect game.sea.duck(number).place == match book.refusal {
-      some(:drift(:line_unreached)) => :ashore(cove, game.sea.diary[tide].height)
-      some(:drift(:no_next_tide)) => :afloat(cove, 0)
+    expect game.sea.duck(number).place == match refusal {
+      :line_unreached => :ashore(cove, game.sea.diary[tide].height)
+      :no_next_tide => :afloat(cove, 0)
       else => panic("a dry diary has no other refusal")
     }
   }

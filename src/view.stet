@@ -151,19 +151,20 @@ fn show_notebook(edit app: App, rows: Size) {
   })
 
   keys = notebook_keys(app.game.blots.has(book.cursor.tide))
-  footer(words.report(book.following, sea), words.remark(book, app.game), keys)
+  remark = app.notebook_refusal else words.about_cell(book.cursor, app.game)
+  footer(words.report(book.following, sea), remark, keys)
 
-  if is_either_pressed(:left, 'h') { book.move_across(:anticlockwise) }
-  if is_either_pressed(:right, 'l') { book.move_across(:clockwise) }
-  if is_either_pressed(:up, 'k') { book.move_down(-1, sea) }
-  if is_either_pressed(:down, 'j') { book.move_down(1, sea) }
-  if ui.is_pressed(:char('d')) { book.drift(app.game) }
-  if ui.is_pressed(:tab) { book.follow_next(sea) }
-  if ui.is_pressed(:tab, mods: :shift) { book.follow_previous(sea) }
-  if ui.is_pressed(:char(' ')) { book.toggle_mark(sea) }
-  if ui.is_pressed(:char('s')) { book.back_to_sighting(sea) }
-  if ui.is_pressed(:char('g')) { book.step_guess(app.game.blots) }
-  if ui.is_pressed(:char('a')) { app.look_up() }
+  if is_either_pressed(:left, 'h') { app.use_notebook(:move_across(:anticlockwise)) }
+  if is_either_pressed(:right, 'l') { app.use_notebook(:move_across(:clockwise)) }
+  if is_either_pressed(:up, 'k') { app.use_notebook(:move_down(-1)) }
+  if is_either_pressed(:down, 'j') { app.use_notebook(:move_down(1)) }
+  if ui.is_pressed(:char('d')) { app.use_notebook(:drift) }
+  if ui.is_pressed(:tab) { app.use_notebook(:follow_next) }
+  if ui.is_pressed(:tab, mods: :shift) { app.use_notebook(:follow_previous) }
+  if ui.is_pressed(:char(' ')) { app.use_notebook(:toggle_mark) }
+  if ui.is_pressed(:char('s')) { app.use_notebook(:back_to_sighting) }
+  if ui.is_pressed(:char('g')) { app.use_notebook(:step_guess) }
+  if ui.is_pressed(:char('a')) { app.use_notebook(:look_up) }
   if ui.is_pressed(:char('?')) { app.page = :rules }
   if is_either_pressed(:escape, 'n') or ui.is_pressed(:char('q')) { app.page = :beach }
 }

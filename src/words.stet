@@ -3,9 +3,9 @@ import ./blots
 import ./calendar
 import ./cargo { Number }
 import ./drift { Height }
-import ./game { Game, Refusal }
+import ./game { Game, LookupRefusal, Refusal }
 import ./island { cove_name }
-import ./notebook { Cell, Notebook }
+import ./notebook { Cell, DriftRefusal, PencilRefusal }
 import ./scenery
 import ./sea { Sea }
 import ./tide_table { metres }
@@ -72,19 +72,26 @@ pub fn report(following: Number?, sea: Sea) -> Text {
   if witness.size + rest.size <= footer_width { witness + rest } else { "Someone{rest}" }
 }
 
-table notebook_refusal(reason: notebook.Refusal) -> Text {
-  :no_duck                       => "There's no duck to pencil in."
-  :before_sighting               => "This duck has been seen since then, so it can't be pencilled in here."
-  :still_to_come                 => "This tide is still to come, so nothing can be pencilled in here."
-  :nothing_to_guess              => "There's no blot on this row, so there's nothing to guess."
-  :lookup(:no_blot)              => "There's no blot on this row, so there's nothing to look up."
-  :lookup(:away_from_harbor)     => "The harbor log is kept at Ferry Sands (E), so walk there first."
-  :lookup(:too_dark)             => "It's too dark to read the harbor log. Wait for dawn."
-  :drift(:still_to_come)         => "This tide is still to come, so there's nothing here to trace."
-  :drift(:no_next_tide)          => "The next tide is still to come, so the trail ends here for now."
-  :drift(:line_unreached)        => "No tide has reached this line yet, so the trail ends here for now."
-  :drift(:unknown_cell)          => "The wind is blotted, so you can't be sure if this tide left a line here."
-  :drift(:blotted_current(tide)) => blotted_current(tide)
+pub table pencil_refusal(reason: PencilRefusal) -> Str {
+  :no_duck         => "There's no duck to pencil in."
+  :before_sighting => "This duck has been seen since then, so it can't be pencilled in here."
+  :still_to_come   => "This tide is still to come, so nothing can be pencilled in here."
+}
+
+pub const nothing_to_guess = "There's no blot on this row, so there's nothing to guess."
+
+pub table lookup_refusal(reason: LookupRefusal) -> Str {
+  :no_blot          => "There's no blot on this row, so there's nothing to look up."
+  :away_from_harbor => "The harbor log is kept at Ferry Sands (E), so walk there first."
+  :too_dark         => "It's too dark to read the harbor log. Wait for dawn."
+}
+
+pub table drift_refusal(reason: DriftRefusal) -> Text {
+  :still_to_come         => "This tide is still to come, so there's nothing here to trace."
+  :no_next_tide          => "The next tide is still to come, so the trail ends here for now."
+  :line_unreached        => "No tide has reached this line yet, so the trail ends here for now."
+  :unknown_cell          => "The wind is blotted, so you can't be sure if this tide left a line here."
+  :blotted_current(tide) => blotted_current(tide)
 }
 
 fn blotted_current(tide: Size) -> Text {
@@ -92,11 +99,7 @@ fn blotted_current(tide: Size) -> Text {
   "The current on {calendar.date(time)} at {calendar.clock(time)} is blotted, so take this step by hand."
 }
 
-pub fn remark(book: Notebook, game: Game) -> Text {
-  if book.refusal is some(reason) { notebook_refusal(reason) } else { entry(book.cursor, game) }
-}
-
-fn entry(cell: Cell, game: Game) -> Text {
+pub fn about_cell(cell: Cell, game: Game) -> Text {
   tide = game.sea.diary.get(cell.tide)
     else return "This tide is still to come, and nobody knows its weather."
   (cove, height) = (cove_name(cell.cove), metres(tide.height))
