@@ -2,8 +2,9 @@
 import ./app { App }
 import ./drift { Current }
 import ./game { with_other_secrets }
+import ./grid { Cell }
 import ./island { Cove, Point }
-import ./notebook { Cell, Scatter, scatter_marks }
+import ./notebook { Scatter, scatter_marks }
 import ./players { Move }
 import ./screens { frame_after, on_the_beach }
 

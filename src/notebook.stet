@@ -5,15 +5,9 @@ import ./cargo { Number, Sighting }
 import ./clues
 import ./drift { Current, Place, Tide, drifted }
 import ./game { Direction, Game }
-import ./island { Cove, Point, faces }
+import ./grid { Cell, cell_of, first_threat, row_count }
+import ./island { Point, faces }
 import ./sea { Sea }
-import ./tide_table { height_of }
-
-// The printed tide table runs this many tides ahead, which reaches the next springs.
-const tides_ahead = 29
-
-// The notebook has a row for each tide, and a column for each cove.
-pub data Cell { tide: Size, cove: Cove }
 
 // What a blot might hide. There's no wind in a calm.
 pub type Guess = wind(Point?) | current(Current)
@@ -37,47 +31,10 @@ pub data Notebook {
   guesses: Map<Size, Guess> = Map(),
 }
 
-pub fn row_count(sea: Sea) -> Size { sea.diary.size + tides_ahead }
-
-// Whether the tide in this cell left a line, or none if the player can't tell. Pages ask this, and
-// not the diary's wind, so that they give no blot away.
-pub fn Cell.has_line(self, game: Game) -> Bool? {
-  // The answer is true, and a blotted wind gives one just for the cells that are filled in.
-  claim if result is some(answer) { answer == faces(@cove, game.sea.diary[@tide].wind) }
-  claim (result is none)
-    == (@tide >= game.sea.diary.size
-      or (game.blots.get(@tide) is some(:wind(seen)) and not seen.has(@cove)))
-
-  blots.has_line(try game.sea.diary.get(@tide), game.blots.get(@tide), @cove)
-}
-
-pub fn cell_of(seen: Sighting) -> Cell { Cell { tide: seen.tide, cove: seen.cove } }
-
 // Returns the last sighting of each duck that's still missing, in order of number.
 pub fn leads(sea: Sea) -> Map<Number, Sighting> {
   missing = sea.ducks.filter(duck => duck.place is not :bagged)
   Map.of_pairs(missing.filter_map(duck => (duck.number, try duck.last_seen)))
-}
-
-// Whether this tide comes after the cursor's, and would reach its line.
-pub fn is_threat(tide: Size, cursor: Cell) -> Bool {
-  tide > cursor.tide and height_of(tide) >= height_of(cursor.tide)
-}
-
-pub fn first_threat(cursor: Cell, sea: Sea) -> Size? {
-  claim if result is some(tide) {
-    tide > cursor.tide and height_of(tide) >= height_of(cursor.tide)
-  }
-
-  claim every tide in cursor.tide + 1..(result else row_count(sea)) {
-    height_of(tide) < height_of(cursor.tide)
-  }
-
-  for tide in cursor.tide..row_count(sea) {
-    if is_threat(tide, cursor) { return tide }
-  }
-
-  none
 }
 
 // Where a thing in this cell really was, just after its tide.
@@ -94,15 +51,15 @@ spec fn is_next_to_carry(tide: Int, cell: Cell, diary: [Tide]) -> Bool {
 
 // Where a thing in this cell went next. This goes by what the page shows for certain, so it gives
 // no blot away, and a wrong guess or mark can't lead it astray.
-fn Cell.next(self, game: Game) -> Cell {
+fn next_cell(from: Cell, game: Game) -> Cell {
   sea = game.sea
-  if @tide >= sea.diary.size { fail DriftRefusal.still_to_come }
+  if from.tide >= sea.diary.size { fail DriftRefusal.still_to_come }
 
-  is_stranded = @has_line(game) else fail DriftRefusal.unknown_cell
+  is_stranded = from.has_line(game) else fail DriftRefusal.unknown_cell
   tide = if is_stranded {
-    first_threat(self, sea) else fail DriftRefusal.line_unreached
+    first_threat(from, sea) else fail DriftRefusal.line_unreached
   } else {
-    @tide + 1
+    from.tide + 1
   }
 
   if tide >= sea.diary.size {
@@ -110,7 +67,7 @@ fn Cell.next(self, game: Game) -> Cell {
   }
 
   if game.blots.get(tide) is some(:current(_)) { fail DriftRefusal.blotted_current(tide) }
-  Cell { tide, cove: @cove.turned(sea.diary[tide].current) }
+  Cell { tide, cove: from.cove.turned(sea.diary[tide].current) }
 }
 
 // A mark no longer counts once its duck has been bagged, or seen at a later tide.
@@ -187,7 +144,7 @@ pub fn Notebook.drift(edit self, game: Game) {
 
   claim identical(self, Notebook { ..old self, cursor: @cursor })
 
-  @cursor = @cursor.next(game)
+  @cursor = next_cell(@cursor, game)
 }
 
 pub fn Notebook.scroll_to_cursor(edit self, rows_shown: Size, sea: Sea) {

@@ -1,5 +1,6 @@
 import ./cargo { full_set }
 import ./drift { Tide }
+import ./island { Cove }
 import ./screens { on_the_beach, press }
 import ./sea { Spot, Start }
 

@@ -5,8 +5,9 @@ import ./calendar { Time }
 import ./cargo { Number }
 import ./drift { Current, lowest }
 import ./game { Game }
+import ./grid { Cell, cell_of, first_threat, is_threat }
 import ./island { Point, faces }
-import ./notebook { Cell, Guess, Notebook, cell_of, first_threat, is_threat, leads }
+import ./notebook { Guess, Notebook, leads }
 import ./paint { Rgb, deep, duck_yellow, faded, foam, ink, paper, rgb, scarlet, shallows }
 import ./sea { Sea }
 import ./tide_table { height_of, time_of }
@@ -46,7 +47,7 @@ pub fn draw(edit frame: Frame, book: Notebook, game: Game, palette: ColorSupport
   paint.fill(edit frame, inks.page)
   draw_tabs(edit frame, book, sea, inks)
   draw_headings(edit frame, inks)
-  end = min(book.top_row + frame.rows - heading_rows, notebook.row_count(sea))
+  end = min(book.top_row + frame.rows - heading_rows, grid.row_count(sea))
   for tide in book.top_row..end {
     draw_row(edit frame, heading_rows + tide - book.top_row, tide, book, game, inks)
   }

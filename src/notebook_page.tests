@@ -65,7 +65,7 @@ test "each row shows its own tide, and the cursor is always in sight" (visit: Vi
   clue_rows = if not has_clue { 0 } else if has_warning { 3 } else { 2 }
 
   // Three lines are above the rows, and three are below the clue.
-  expect rows.size == min(lines.size - 6 - clue_rows, notebook.row_count(app.game.sea))
+  expect rows.size == min(lines.size - 6 - clue_rows, grid.row_count(app.game.sea))
   expect rows.any(row => row.has_cursor)
   for at, row in rows {
     number = app.notebook.top_row + at
@@ -121,7 +121,7 @@ test "the first tide that reaches the cursor's is on the page, or else is named"
   var first = book.cursor.tide + 1
   while height_of(first) < height_of(book.cursor.tide) { first += 1 }
 
-  is_below = book.top_row + rows.size <= first < notebook.row_count(app.game.sea)
+  is_below = book.top_row + rows.size <= first < grid.row_count(app.game.sea)
   expect red_bar_below(lines) == if is_below { almanac.when(first) } else { none }
 }
 

@@ -1,6 +1,7 @@
 import ./almanac { sun }
 import ./app { App }
-import ./notebook { Cell, Scatter, latest_tides, scatter_marks }
+import ./grid { Cell }
+import ./notebook { Scatter, latest_tides, scatter_marks }
 import ./notebook_reader { cursor_row, go_to }
 import ./players { Move }
 import ./screens { as_shown, frame_after, on_the_beach, palettes, press, visible_text }

@@ -2,8 +2,9 @@
 import ./app { App }
 import ./drift { Current }
 import ./game { Game }
+import ./grid { Cell }
 import ./island { Point }
-import ./notebook { Cell, DriftRefusal, Guess, Notebook, Scatter, latest_tides, scatter_marks }
+import ./notebook { DriftRefusal, Guess, Notebook, Scatter, latest_tides, scatter_marks }
 import ./notebook_reader { Row, cursor_row, go_to, read_rows, rows_shown }
 import ./players { Move }
 import ./screens { as_shown, frame_after, on_the_beach, press }
@@ -161,9 +162,9 @@ fn step_by_hand(from: Cell, rows: [Row]) -> Cell? {
 // Tries d from every cell, with this notebook's marks and guesses.
 fn expect_steps_as_by_hand(game: Game, book: Notebook) {
   var app = App { game }
-  size = (80, 6 + notebook.row_count(game.sea))
+  size = (80, 6 + grid.row_count(game.sea))
   rows = read_rows(as_shown(frame_after(edit app, "n" + "k".repeat(size.1), size), :no_color))
-  expect rows.size == notebook.row_count(game.sea)
+  expect rows.size == grid.row_count(game.sea)
   for tide in 0..rows.size {
     for cove in Point.all {
       before = Notebook { ..book, cursor: Cell { tide, cove } }
@@ -217,7 +218,7 @@ test "in a dry diary, d leads from each sighting to where that duck is now" (
   var game = Game(seed, is_dry: true)
   for move in moves { players.make(edit game, move) }
   for number, seen in notebook.leads(game.sea) {
-    var book = Notebook { cursor: notebook.cell_of(seen) }
+    var book = Notebook { cursor: grid.cell_of(seen) }
     refusal = drift_until_refused(edit book, game)
     Cell { tide, cove } = book.cursor
     expect game.sea.duck(number).place == match refusal {

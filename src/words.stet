@@ -4,8 +4,9 @@ import ./calendar
 import ./cargo { Number }
 import ./drift { Height }
 import ./game { Game, LookupRefusal, Refusal }
+import ./grid { Cell }
 import ./island { cove_name }
-import ./notebook { Cell, DriftRefusal, PencilRefusal }
+import ./notebook { DriftRefusal, PencilRefusal }
 import ./scenery
 import ./sea { Sea }
 import ./tide_table { metres }
