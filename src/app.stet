@@ -4,6 +4,7 @@ import ./cargo { Number }
 import ./drift { Height, highest }
 import ./game { Direction, Game }
 import ./notebook { Notebook }
+import ./tracing
 import ./words
 
 pub type Page = rules | wet_rules | beach | notebook | find(List<Number>) | full_set | leaving
@@ -114,7 +115,9 @@ fn App.attempt(edit self, action: NotebookAction) -> Text? {
     :back_to_sighting => @notebook.back_to_sighting(@game.sea)
     :follow_next => @notebook.follow_next(@game.sea)
     :follow_previous => @notebook.follow_previous(@game.sea)
-    :drift => @notebook.drift(@game) catch reason { return words.drift_refusal(reason) }
+    :drift => tracing.step(edit @notebook, @game) catch reason {
+      return words.drift_refusal(reason)
+    }
     :toggle_mark => @notebook.toggle_mark(@game.sea) catch reason {
       return words.pencil_refusal(reason)
     }

@@ -32,16 +32,17 @@ pub fn is_threat(tide: Size, cursor: Cell) -> Bool {
   tide > cursor.tide and height_of(tide) >= height_of(cursor.tide)
 }
 
-pub fn first_threat(cursor: Cell, sea: Sea) -> Size? {
+// Returns the first such tide, among those before `end`.
+pub fn first_threat(cursor: Cell, end: Size) -> Size? {
   claim if result is some(tide) {
-    tide > cursor.tide and height_of(tide) >= height_of(cursor.tide)
+    cursor.tide < tide < end and height_of(tide) >= height_of(cursor.tide)
   }
 
-  claim every tide in cursor.tide + 1..(result else row_count(sea)) {
+  claim every tide in cursor.tide + 1..(result else end) {
     height_of(tide) < height_of(cursor.tide)
   }
 
-  for tide in cursor.tide..row_count(sea) {
+  for tide in cursor.tide..end {
     if is_threat(tide, cursor) { return tide }
   }
 

@@ -3,22 +3,14 @@
 import ./blots { Blot }
 import ./cargo { Number, Sighting }
 import ./clues
-import ./drift { Current, Place, Tide, drifted }
-import ./game { Direction, Game }
-import ./grid { Cell, cell_of, first_threat, row_count }
-import ./island { Point, faces }
+import ./drift { Current }
+import ./game { Direction }
+import ./grid { Cell, cell_of, row_count }
+import ./island { Point }
 import ./sea { Sea }
 
 // What a blot might hide. There's no wind in a calm.
 pub type Guess = wind(Point?) | current(Current)
-
-// Why the page can't say where a thing went next. A blotted current comes with its tide.
-pub type DriftRefusal =
-  | still_to_come
-  | no_next_tide
-  | line_unreached
-  | unknown_cell
-  | blotted_current(Size)
 
 pub type PencilRefusal = no_duck | before_sighting | still_to_come
 pub data NothingToGuess {}
@@ -35,39 +27,6 @@ pub data Notebook {
 pub fn leads(sea: Sea) -> Map<Number, Sighting> {
   missing = sea.ducks.filter(duck => duck.place is not :bagged)
   Map.of_pairs(missing.filter_map(duck => (duck.number, try duck.last_seen)))
-}
-
-// Where a thing in this cell really was, just after its tide.
-spec fn place_in(cell: Cell, diary: [Tide]) -> Place {
-  tide = diary[cell.tide]
-  if faces(cell.cove, tide.wind) { :ashore(cell.cove, tide.height) } else { :afloat(cell.cove, 0) }
-}
-
-// Whether `tide` is the next to carry a thing in this cell.
-spec fn is_next_to_carry(tide: Int, cell: Cell, diary: [Tide]) -> Bool {
-  :ashore(_, height) = place_in(cell, diary) else return tide == cell.tide + 1
-  diary[tide].height >= height and every at in cell.tide + 1..tide { diary[at].height < height }
-}
-
-// Where a thing in this cell went next. This goes by what the page shows for certain, so it gives
-// no blot away, and a wrong guess or mark can't lead it astray.
-fn next_cell(from: Cell, game: Game) -> Cell {
-  sea = game.sea
-  if from.tide >= sea.diary.size { fail DriftRefusal.still_to_come }
-
-  is_stranded = from.has_line(game) else fail DriftRefusal.unknown_cell
-  tide = if is_stranded {
-    first_threat(from, sea) else fail DriftRefusal.line_unreached
-  } else {
-    from.tide + 1
-  }
-
-  if tide >= sea.diary.size {
-    fail if is_stranded { DriftRefusal.line_unreached } else { DriftRefusal.no_next_tide }
-  }
-
-  if game.blots.get(tide) is some(:current(_)) { fail DriftRefusal.blotted_current(tide) }
-  Cell { tide, cove: from.cove.turned(sea.diary[tide].current) }
 }
 
 // A mark no longer counts once its duck has been bagged, or seen at a later tide.
@@ -114,37 +73,6 @@ pub fn Notebook.move_across(edit self, direction: Direction) {
 
 pub fn Notebook.move_down(edit self, rows: Int, sea: Sea) {
   @cursor.tide = (@cursor.tide + rows).clamp(0, row_count(sea) - 1)
-}
-
-pub fn Notebook.drift(edit self, game: Game) {
-  spec from = old @cursor
-  spec diary = game.sea.diary
-
-  // It steps just when the tide that carried the thing on has come, and no blot hides the way.
-  claim succeeds
-    == (from.tide < diary.size
-      and from.has_line(game) is not none
-      and any tide in from.tide + 1..diary.size {
-        is_next_to_carry(tide, from, diary) and game.blots.get(tide) is not some(:current(_))
-      })
-
-  claim if succeeds {
-    from.tide < @cursor.tide < diary.size
-      and is_next_to_carry(@cursor.tide, from, diary)
-      and Int(@cursor.cove) == (Int(from.cove) + diary[@cursor.tide].current).floor_mod(8)
-  } else {
-    @cursor == from
-  }
-
-  // The player is never led astray: the sea itself took a thing from that cell to this one.
-  claim if succeeds {
-    drifted(place_in(from, diary), diary[..@cursor.tide + 1], from.tide + 1)
-      == place_in(@cursor, diary)
-  }
-
-  claim identical(self, Notebook { ..old self, cursor: @cursor })
-
-  @cursor = next_cell(@cursor, game)
 }
 
 pub fn Notebook.scroll_to_cursor(edit self, rows_shown: Size, sea: Sea) {

@@ -52,7 +52,7 @@ pub fn draw(edit frame: Frame, book: Notebook, game: Game, palette: ColorSupport
     draw_row(edit frame, heading_rows + tide - book.top_row, tide, book, game, inks)
   }
 
-  if first_threat(book.cursor, sea) is some(tide) and tide >= end {
+  if first_threat(book.cursor, grid.row_count(sea)) is some(tide) and tide >= end {
     point_below(edit frame, tide, inks)
   }
 }

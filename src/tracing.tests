@@ -1,10 +1,8 @@
 // Traces ducks with d, and compares it with a player who takes each step by hand.
 import ./app { App }
 import ./drift { Current }
-import ./game { Game }
-import ./grid { Cell }
 import ./island { Point }
-import ./notebook { DriftRefusal, Guess, Notebook, Scatter, latest_tides, scatter_marks }
+import ./notebook { Guess, Scatter, latest_tides, scatter_marks }
 import ./notebook_reader { Row, cursor_row, go_to, read_rows, rows_shown }
 import ./players { Move }
 import ./screens { as_shown, frame_after, on_the_beach, press }
@@ -207,7 +205,7 @@ test "d steps as by hand after weeks, when a spring tide's line can outlast the 
 
 fn drift_until_refused(edit book: Notebook, game: Game) -> DriftRefusal {
   loop {
-    book.drift(game) catch reason { return reason }
+    step(edit book, game) catch reason { return reason }
   }
 }
 

@@ -6,10 +6,11 @@ import ./drift { Height }
 import ./game { Game, LookupRefusal, Refusal }
 import ./grid { Cell }
 import ./island { cove_name }
-import ./notebook { DriftRefusal, PencilRefusal }
+import ./notebook { PencilRefusal }
 import ./scenery
 import ./sea { Sea }
 import ./tide_table { metres }
+import ./tracing { DriftRefusal }
 
 pub table refusal(reason: Refusal) -> Str {
   :no_line        => "There's no line here to comb."
