@@ -3,7 +3,9 @@ import colors { ColorSupport }
 import ./cargo { Number }
 import ./drift { Height, highest }
 import ./game { Direction, Game }
+import ./guesses
 import ./notebook { Notebook }
+import ./pencil
 import ./tracing
 import ./words
 
@@ -118,10 +120,12 @@ fn App.attempt(edit self, action: NotebookAction) -> Text? {
     :drift => tracing.step(edit @notebook, @game) catch reason {
       return words.drift_refusal(reason)
     }
-    :toggle_mark => @notebook.toggle_mark(@game.sea) catch reason {
+    :toggle_mark => pencil.toggle_mark(edit @notebook, @game.sea) catch reason {
       return words.pencil_refusal(reason)
     }
-    :step_guess => @notebook.step_guess(@game.blots) catch _ { return words.nothing_to_guess }
+    :step_guess => guesses.step(edit @notebook, @game.blots) catch _ {
+      return words.nothing_to_guess
+    }
     :look_up => @look_up() catch reason { return words.lookup_refusal(reason) }
   }
 

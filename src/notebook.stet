@@ -1,8 +1,6 @@
-// The player's place in the notebook, and their pencil marks and guesses. Nothing here says if one
-// is right.
-import ./blots { Blot }
+// The player's notebook, and their place in it: the duck that they follow, the cursor and the
+// scroll. pencil.stet makes its marks, guesses.stet its guesses, and tracing.stet takes d's step.
 import ./cargo { Number, Sighting }
-import ./clues
 import ./drift { Current }
 import ./game { Direction }
 import ./grid { Cell, cell_of, row_count }
@@ -11,9 +9,6 @@ import ./sea { Sea }
 
 // What a blot might hide. There's no wind in a calm.
 pub type Guess = wind(Point?) | current(Current)
-
-pub type PencilRefusal = no_duck | before_sighting | still_to_come
-pub data NothingToGuess {}
 
 pub data Notebook {
   following: Number? = none,
@@ -79,67 +74,6 @@ pub fn Notebook.scroll_to_cursor(edit self, rows_shown: Size, sea: Sea) {
   rows_below = 3
   near_cursor = @top_row.clamp(@cursor.tide + rows_below + 1 - rows_shown, @cursor.tide)
   @top_row = near_cursor.clamp(0, max(row_count(sea) - rows_shown, 0))
-}
-
-// Pencils the followed duck in at the cursor, or rubs it out if it's there already.
-pub fn Notebook.toggle_mark(edit self, sea: Sea) {
-  // The pencil works on every tide from a missing duck's last sighting until now.
-  claim succeeds
-    == (@following is some(number)
-      and sea.duck(number).place is not :bagged
-      and sea.duck(number).last_seen is some(seen)
-      and seen.tide <= @cursor.tide < sea.diary.size)
-
-  // A mark is only lost by rubbing it out, or to a new one that counts.
-  claim every number: Number {
-    was = (old self).mark(number, sea)
-    if fails or number != @following {
-      @mark(number, sea) == was
-    } else {
-      @mark(number, sea) == if was == @cursor { none } else { @cursor }
-    }
-  }
-
-  claim @cursor == old @cursor and @following == old @following
-
-  number = @following else fail PencilRefusal.no_duck
-  seen = leads(sea).get(number) else fail PencilRefusal.no_duck
-
-  // A mark has to be where it will show, or it would take the old one's place unseen.
-  if @cursor.tide < seen.tide { fail PencilRefusal.before_sighting }
-  if @cursor.tide >= sea.diary.size { fail PencilRefusal.still_to_come }
-  if @marks.get(number) == @cursor {
-    _ = @marks.swap_remove(number)
-  } else {
-    @marks[number] = @cursor
-  }
-}
-
-fn possible_guesses(blot: Blot) -> List<Guess> {
-  match blot {
-    :wind(_) => Point.all.map(point => Guess.wind(point)) + [Guess.wind(none)]
-    :current(_) => clues.currents.map(current => Guess.current(current))
-  }
-}
-
-// Steps the cursor's blot to its next guess, or from the last one to none. This is given only the
-// blots, so it can't judge a guess.
-pub fn Notebook.step_guess(edit self, blotted: Map<Size, Blot>) {
-  claim succeeds == blotted.has(@cursor.tide)
-  claim every tide: Size {
-    @guesses.get(tide) == (old @guesses).get(tide) or (tide == @cursor.tide and succeeds)
-  }
-
-  claim @cursor == old @cursor and @marks == old @marks
-
-  blot = blotted.get(@cursor.tide) else fail NothingToGuess {}
-  guesses = possible_guesses(blot)
-  at = guesses.find_where(guess => guess == @guesses.get(@cursor.tide))
-  if guesses.get(if at is some(current) { current + 1 } else { 0 }) is some(next) {
-    @guesses[@cursor.tide] = next
-  } else {
-    _ = @guesses.swap_remove(@cursor.tide)
-  }
 }
 
 // The cursor's row has been restored, and stays in view.

@@ -1,6 +1,7 @@
 import ./cargo { full_set }
 import ./drift { Tide }
 import ./island { Cove }
+import ./pencil
 import ./screens { on_the_beach, press }
 import ./sea { Spot, Start }
 
@@ -35,7 +36,7 @@ fn with_a_mark(sea: Sea) -> Notebook {
   var book = Notebook {}
   book.open(sea)
   book.move_down(1, sea)
-  book.toggle_mark(sea)
+  pencil.toggle_mark(edit book, sea)
   book
 }
 
@@ -46,7 +47,7 @@ test "following goes round the sighted ducks, and returns to a duck's mark" {
   expect book.following == 8 and book.cursor.tide == 0
   book.follow_next(sea)
   expect book.following == 3 and book.cursor == Cell { tide: 1, cove: :north }
-  book.toggle_mark(sea)
+  pencil.toggle_mark(edit book, sea)
   expect book.mark(3, sea) is none
 }
 
@@ -64,7 +65,7 @@ test "with every sighted duck in the bag, there's none to follow" {
   _ = sea.comb(Spot { cove: :north, height: 35 })
   book.open(sea)
   expect book.following is none and book.mark(3, sea) is none
-  expect book.toggle_mark(sea) fails :no_duck
+  expect pencil.toggle_mark(edit book, sea) fails :no_duck
 }
 
 test "the cursor stays on the page, and in sight" (moves: List<i8>) {
@@ -95,13 +96,4 @@ test "Tab and Shift-Tab put the cursor on each sighting, and reading takes no ti
   expect press(edit app, "j ").contains(mark) and press(edit app, "s").contains("[ 1 ]")
   screen = press(edit app, each("n", "\x1b"))
   expect screen.contains("Wed 10, 08:00") and screen.contains("A line of")
-}
-
-test "the pencil refuses a tide before the sighting or still to come, and the old mark stays" {
-  var app = on_the_beach()
-  expect press(edit app, "njljljll n").contains("1 SW 3.6 m?")
-  (keys, reason) = each(("sk", "has been seen since"), ("j".repeat(9), "still to come, so nothing"))
-  expect press(edit app, "n{keys} ").contains(reason)
-  expect not press(edit app, each("j", "l", "s", "\t", "nn")).contains("pencilled in here")
-  expect press(edit app, "n").contains("1 SW 3.6 m?")
 }

@@ -6,7 +6,7 @@ import ./drift { Height }
 import ./game { Game, LookupRefusal, Refusal }
 import ./grid { Cell }
 import ./island { cove_name }
-import ./notebook { PencilRefusal }
+import ./pencil { PencilRefusal }
 import ./scenery
 import ./sea { Sea }
 import ./tide_table { metres }
