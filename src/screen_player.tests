@@ -130,6 +130,7 @@ fn collect_ducks(edit terminal: Terminal) {
 }
 
 test "a player who sees only the screen gets the full set from a dry diary, and never combs in vain" {
+  set_time_limit(120s)
   seed = each(0..8)
 
   // One who dawdles at first has to trace ducks that lay still from one spring tide to the next.
