@@ -138,8 +138,3 @@ pub fn Blot.after_visit(self, number: Size, sea: Sea, cove: Cove, time: Time) ->
     }
   }
 }
-
-// Whether this tide left a line on the cove, or none if the player can't tell yet.
-pub fn has_line(tide: Tide, blot: Blot?, cove: Cove) -> Bool? {
-  if blot is some(:wind(seen)) { seen.get(cove) } else { faces(cove, tide.wind) }
-}

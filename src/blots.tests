@@ -3,7 +3,9 @@ import ./app { App }
 import ./calendar
 import ./flotsam { Kind }
 import ./game { Game, sea_at_spill }
+import ./grid { Cell }
 import ./island { Point }
+import ./known
 import ./notebook
 import ./notebook_reader { cursor_row, go_to }
 import ./players { Move, deduce_currents, make }
@@ -12,7 +14,7 @@ import ./tide_table
 
 // Returns this cove's cells on the three rows.
 fn cells_of(game: Game, cove: Cove) -> List<Bool?> {
-  [10, 12, 14].map(tide => has_line(game.sea.diary[tide], game.blots.get(tide), cove))
+  [10, 12, 14].map(tide => known.has_line(Cell { tide, cove }, game))
 }
 
 test "three morning winds are blotted, and their lines still stand at the landing" (seed: Int) {

@@ -1,8 +1,6 @@
 // The notebook's grid, which has a row for each tide and a column for each cove.
-import ./blots
 import ./cargo { Sighting }
-import ./game { Game }
-import ./island { Cove, faces }
+import ./island { Cove }
 import ./sea { Sea }
 import ./tide_table { height_of }
 
@@ -12,18 +10,6 @@ const tides_ahead = 29
 pub data Cell { tide: Size, cove: Cove }
 
 pub fn row_count(sea: Sea) -> Size { sea.diary.size + tides_ahead }
-
-// Whether the tide in this cell left a line, or none if the player can't tell. Pages ask this, and
-// not the diary's wind, so that they give no blot away.
-pub fn Cell.has_line(self, game: Game) -> Bool? {
-  // The answer is true, and a blotted wind gives one just for the cells that are filled in.
-  claim if result is some(answer) { answer == faces(@cove, game.sea.diary[@tide].wind) }
-  claim (result is none)
-    == (@tide >= game.sea.diary.size
-      or (game.blots.get(@tide) is some(:wind(seen)) and not seen.has(@cove)))
-
-  blots.has_line(try game.sea.diary.get(@tide), game.blots.get(@tide), @cove)
-}
 
 pub fn cell_of(seen: Sighting) -> Cell { Cell { tide: seen.tide, cove: seen.cove } }
 

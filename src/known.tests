@@ -1,9 +1,7 @@
 // The pages show only what the player knows, and give no blot away.
 import ./app { App }
-import ./drift { Current }
 import ./game { with_other_secrets }
-import ./grid { Cell }
-import ./island { Cove, Point }
+import ./island { Cove }
 import ./notebook { Scatter, scatter_marks }
 import ./players { Move }
 import ./screens { frame_after, on_the_beach }

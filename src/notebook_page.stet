@@ -7,6 +7,7 @@ import ./drift { Current, lowest }
 import ./game { Game }
 import ./grid { Cell, cell_of, first_threat, is_threat }
 import ./island { Point, faces }
+import ./known
 import ./notebook { Guess, Notebook, leads }
 import ./paint { Rgb, deep, duck_yellow, faded, foam, ink, paper, rgb, scarlet, shallows }
 import ./sea { Sea }
@@ -123,7 +124,7 @@ fn draw_row(edit frame: Frame, row: Int, tide: Size, book: Notebook, game: Game,
   (glyph, color) = if is_threat(tide, book.cursor) { ("■", scarlet) } else { ("▪", inks.bar) }
   frame.put(bar_column, row, glyph.repeat(height_of(tide) - lowest + 1), color.on(page))
 
-  weather = sea.diary.get(tide) else {
+  if tide >= sea.diary.size {
     if tide == sea.diary.size {
       frame.put(wind_column, row, "the next tide", inks.faint.on(page))
     }
@@ -132,10 +133,14 @@ fn draw_row(edit frame: Frame, row: Int, tide: Size, book: Notebook, game: Game,
   }
 
   guess = book.guesses.get(tide)
-  (wind, current): (Text, Text) = match game.blots.get(tide) {
-    none => (wind_name(weather.wind), arrows(weather.current))
-    some(:wind(_)) => (guess_or("▒▒▒▒", guess), arrows(weather.current))
-    some(:current(_)) => (wind_name(weather.wind), guess_or("▒▒", guess))
+  wind: Text = match known.wind(tide, game) {
+    :legible(from) => wind_name(from)
+    :blotted => guess_or("▒▒▒▒", guess)
+  }
+
+  current: Text = match known.current(tide, game) {
+    :legible(steps) => arrows(steps)
+    :blotted => guess_or("▒▒", guess)
   }
 
   frame.put(wind_column, row, wind, text.on(page))
@@ -155,7 +160,7 @@ table Look     | empty: Str | remnant: Str {
 }
 
 fn look_of(cell: Cell, book: Notebook, game: Game) -> Look {
-  if cell.has_line(game) is some(has_line) {
+  if known.has_line(cell, game) is some(has_line) {
     return if has_line { :line } else { :bare }
   }
 

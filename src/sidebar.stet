@@ -5,6 +5,7 @@ import ./blots
 import ./cargo { Duck, full_set }
 import ./game { Game }
 import ./island { Point, faces }
+import ./known
 import ./notebook { Notebook }
 import ./paint { Rgb, deep, duck_yellow, faded, foam, grass, ink, paper, scarlet, shallows }
 import ./tide_table
@@ -52,7 +53,7 @@ fn known_of(duck: Duck, book: Notebook, game: Game) -> (Text, Rgb) {
   if duck.place is :bagged { return ("✓ bagged", duck_yellow) }
   if duck.last_seen is none { return ("no word", pale) }
   mark = book.mark(duck.number, game.sea) else return ("sighted", paper)
-  if mark.has_line(game) == false { return ("afloat?", shallows) }
+  if known.has_line(mark, game) == false { return ("afloat?", shallows) }
   if blots.is_swept(mark.tide, game.sea.diary) { return ("swept!", scarlet.toward(foam, 40)) }
   ("{mark.cove.letters} {tide_table.metres(game.sea.diary[mark.tide].height)}?", shallows)
 }

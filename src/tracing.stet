@@ -3,6 +3,7 @@ import ./drift { Place, Tide, drifted }
 import ./game { Game }
 import ./grid { Cell, first_threat }
 import ./island { faces }
+import ./known
 import ./notebook { Notebook }
 
 // Why the page can't say where a thing went next. A blotted current comes with its tide.
@@ -31,7 +32,7 @@ fn next_cell(from: Cell, game: Game) -> Cell {
   diary = game.sea.diary
   if from.tide >= diary.size { fail DriftRefusal.still_to_come }
 
-  is_stranded = from.has_line(game) else fail DriftRefusal.unknown_cell
+  is_stranded = known.has_line(from, game) else fail DriftRefusal.unknown_cell
   tide = if is_stranded {
     first_threat(from, diary.size) else fail DriftRefusal.line_unreached
   } else if from.tide + 1 < diary.size {
@@ -40,8 +41,8 @@ fn next_cell(from: Cell, game: Game) -> Cell {
     fail DriftRefusal.no_next_tide
   }
 
-  if game.blots.get(tide) is some(:current(_)) { fail DriftRefusal.blotted_current(tide) }
-  Cell { tide, cove: from.cove.turned(diary[tide].current) }
+  :legible(current) = known.current(tide, game) else fail DriftRefusal.blotted_current(tide)
+  Cell { tide, cove: from.cove.turned(current) }
 }
 
 // Moves the cursor to where a thing in its cell went next.
@@ -52,7 +53,7 @@ pub fn step(edit book: Notebook, game: Game) {
   // It steps just when the tide that carried the thing on has come, and no blot hides the way.
   claim succeeds
     == (from.tide < diary.size
-      and from.has_line(game) is not none
+      and known.has_line(from, game) is not none
       and any tide in from.tide + 1..diary.size {
         is_next_to_carry(tide, from, diary) and game.blots.get(tide) is not some(:current(_))
       })
@@ -65,7 +66,7 @@ pub fn step(edit book: Notebook, game: Game) {
     book.cursor == from
   }
 
-  // The player is never led astray: the sea itbook took a thing from that cell to this one.
+  // The player is never led astray: the sea itself took a thing from that cell to this one.
   claim if succeeds {
     drifted(place_in(from, diary), diary[..book.cursor.tide + 1], from.tide + 1)
       == place_in(book.cursor, diary)

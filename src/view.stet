@@ -8,6 +8,7 @@ import ./cards
 import ./cargo { Number, full_set }
 import ./game { Game }
 import ./island { cove_name }
+import ./known
 import ./notebook_page
 import ./paint { duck_yellow, foam, ink, paper }
 import ./sidebar
@@ -150,7 +151,7 @@ fn show_notebook(edit app: App, rows: Size) {
     for line in clue { ui.label(line, style: foam.on(ink)) }
   })
 
-  keys = notebook_keys(app.game.blots.has(book.cursor.tide))
+  keys = notebook_keys(known.is_blotted(book.cursor.tide, app.game))
   remark = app.notebook_refusal else words.about_cell(book.cursor, app.game)
   footer(words.report(book.following, sea), remark, keys)
 

@@ -6,6 +6,7 @@ import ./drift { Height }
 import ./game { Game, LookupRefusal, Refusal }
 import ./grid { Cell }
 import ./island { cove_name }
+import ./known
 import ./pencil { PencilRefusal }
 import ./scenery
 import ./sea { Sea }
@@ -105,7 +106,7 @@ pub fn about_cell(cell: Cell, game: Game) -> Text {
   tide = game.sea.diary.get(cell.tide)
     else return "This tide is still to come, and nobody knows its weather."
   (cove, height) = (cove_name(cell.cove), metres(tide.height))
-  match cell.has_line(game) {
+  match known.has_line(cell, game) {
     some(true) => "The wind blew onto {cove}, and this tide left a line at {height}."
     some(false) => "No wind blew onto {cove}, so anything off it stayed afloat."
     none if blots.is_swept(cell.tide, game.sea.diary) =>
@@ -117,7 +118,7 @@ pub fn about_cell(cell: Cell, game: Game) -> Text {
 // Returns the lines to show while the cursor is on this tide, which is none unless its current is
 // blotted.
 pub fn clue(tide: Size, game: Game) -> List<Text> {
-  some(:current(given)) = game.blots.get(tide) else return []
+  given = known.clue(tide, game) else return []
   start = "Clue: {given.kind.title} was afloat off {given.off.letters} just before this tide."
   seen = given.first_seen else return [start, "You haven't come across it on a beach yet."]
   place = "on {seen.spot.cove.letters} at {metres(seen.spot.height)}"
