@@ -8,6 +8,9 @@ pub const day = 24 * hour
 pub const dawn = 6 * hour
 pub const dusk = 20 * hour
 
+// The ferry lands at neaps, when the beaches have the most lines and the sea is about to take them.
+pub const arrival = 9 * day + 8 * hour
+
 const weekdays = ["Mon", "Tue", "Wed", "Thu", "Fri", "Sat", "Sun"]
 
 pub fn day_number(time: Time) -> Int { time / day + 1 }

@@ -1,10 +1,12 @@
-// Finds the tides whose current can be worked out from where a big thing has ended up.
-import ./calendar { Time }
+// Finds the tides whose current can be worked out from where a big thing has ended up, and notes
+// what the player has seen of that thing.
+import ./calendar { Time, arrival }
 import ./cargo { Duck }
 import ./drift { Current, Place, Tide, drifted }
 import ./flotsam { Flotsam, Kind }
 import ./island { Cove }
 import ./sea { Sea, Spot }
+import ./tide_table
 
 pub const currents: [Current; 4] = [-1, 0, 1, 2]
 
@@ -100,4 +102,23 @@ pub fn Clue.after_visit(self, things: [Flotsam], cove: Cove, time: Time) -> Clue
   some(:ashore(on, height)) = place else return self
   if on != cove { return self }
   Clue { ..self, first_seen: Glimpse { spot: Spot { cove, height }, time } }
+}
+
+// Whether the line in which this thing was seen had been left after the landing. A line goes at the
+// next tide that's as high, so any such tide since the landing means that it had.
+pub fn Glimpse.had_moved(self, diary: [Tide]) -> Bool {
+  require arrival <= @time, tide_table.latest(@time) < diary.size
+
+  spec until_seen = diary[..tide_table.latest(@time) + 1]
+  spec there = Place.ashore(@spot.cove, @spot.height)
+
+  // If it hadn't, then whatever was seen there lay just there at the landing too.
+  claim every at_landing: Place {
+    if not result and drifted(at_landing, until_seen, tide_table.latest(arrival) + 1) == there {
+      at_landing == there
+    }
+  }
+
+  tides_between = diary[tide_table.latest(arrival) + 1..tide_table.latest(@time) + 1]
+  tides_between.any(tide => tide.reaches(@spot.height))
 }

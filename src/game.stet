@@ -1,9 +1,8 @@
 // The beachcomber: where they are, what time it is, and what they can do about it.
 import random
 import ./blots { Blot, are_true, are_visited, is_unknown }
-import ./calendar { Time, day, hour }
+import ./calendar { Time, arrival, hour }
 import ./cargo { Number, full_set }
-import ./clues { Glimpse }
 import ./drift { Height, Place, drifted }
 import ./flotsam { Flotsam, Kind }
 import ./island { Cove, Point }
@@ -17,9 +16,6 @@ pub const lookup_time = 2 * hour
 
 // The ferry lands here, and the harbor log is kept here.
 pub const harbor: Cove = :east
-
-// The ferry lands at neaps, when the beaches have the most lines and the sea is about to take them.
-const arrival = 9 * day + 8 * hour
 
 // Most ducks come inshore on the falling tides before the ferry lands. If many came later, a good
 // player would wait for them while a blind one caught up.
@@ -168,25 +164,6 @@ pub fn Game.line_heights(self) -> List<Height> {
 
 pub fn Game.flotsam_at(self, height: Height) -> List<Kind> {
   flotsam.kinds_at(:ashore(@cove, height), @sea.flotsam)
-}
-
-// Whether the line in which this thing was seen had been left after the landing. A line goes at the
-// next tide that's as high, so any such tide since the landing means that it had.
-pub fn Game.had_moved(self, seen: Glimpse) -> Bool {
-  require arrival <= seen.time <= @now
-
-  spec until_seen = @sea.diary[..tide_table.latest(seen.time) + 1]
-  spec there = Place.ashore(seen.spot.cove, seen.spot.height)
-
-  // If it hadn't, then whatever was seen there lay just there at the landing too.
-  claim every at_landing: Place {
-    if not result and drifted(at_landing, until_seen, tide_table.latest(arrival) + 1) == there {
-      at_landing == there
-    }
-  }
-
-  tides_between = @sea.diary[tide_table.latest(arrival) + 1..tide_table.latest(seen.time) + 1]
-  tides_between.any(tide => tide.reaches(seen.spot.height))
 }
 
 pub fn Game.refusal(self, height: Height) -> Refusal? {

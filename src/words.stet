@@ -124,7 +124,7 @@ pub fn clue(tide: Size, game: Game) -> List<Text> {
   place = "on {seen.spot.cove.letters} at {metres(seen.spot.height)}"
   time = "on {calendar.date(seen.time)} at {calendar.clock(seen.time)}"
   var lines: List<Text> = [start, "You first saw it {place}, {time}."]
-  if game.had_moved(seen) {
+  if seen.had_moved(game.sea.diary) {
     lines.push("It moved after you landed, so trace it to then. More than one current may fit.")
   }
 
