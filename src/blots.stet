@@ -94,10 +94,6 @@ pub fn at_landing(sea: Sea, spilled: [Flotsam]) -> Map<Size, Blot> {
   claim are_true(result, sea.diary)
 
   // The cells that are filled in are just those with a duck's last sighting.
-  claim every duck in sea.ducks {
-    if duck.last_seen is some(seen) { not is_unknown(result, seen.tide, seen.cove) }
-  }
-
   claim every number, blot in result {
     if blot is :wind(cells) { are_sighted(cells, number, sea.ducks) }
   }
