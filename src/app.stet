@@ -32,19 +32,31 @@ pub data App {
   notebook_refusal: Text? = none,
   // The line that the player is beside. Moving between a cove's lines takes no time.
   standing: Height = highest,
-  // What came of the last action. It may speak of "this line", so a step clears it.
+  // What came of the last action, as the beach tells it. It may speak of "this line", so a step
+  // clears it.
   news: Text = "",
-  // Whether a tide has come since the beach was last shown. All five lookups together take less
-  // time than a tide, so there's never more than one to announce.
-  has_unseen_tide: Bool = false,
+  // The first tide that the news hasn't told of.
+  unannounced_tide: Size,
   beat: Size = 0,
   palette: ColorSupport = :true_color,
 }
 
 pub fn App.new(seed: Int, is_dry: Bool = false) -> App {
-  var app = App { game: Game(seed, is_dry) }
+  game = Game(seed, is_dry)
+  var app = App { unannounced_tide: game.next_tide(), game }
   app.step_to_nearest(_ => true)
   app
+}
+
+// Each change of page ends here, and so does each action that takes time. Only the beach shows the
+// news, so a tide is announced when one of those next leaves the player there. All five lookups
+// together take less time than a tide, so there's never more than one to announce.
+pub fn App.turn_to(edit self, take page: Page) {
+  @page = page
+  if @page is :beach and @unannounced_tide < @game.next_tide() {
+    @news = "{@news} {words.latest_tide(@game.sea)}".trim()
+    @unannounced_tide = @game.next_tide()
+  }
 }
 
 // Moves to the nearest line whose height is allowed, if there is one.
@@ -65,45 +77,44 @@ pub fn App.step_down(edit self) {
   @step_to_nearest(height => height < from)
 }
 
-// Time has passed. `coming` is the tide that was next before it did.
-fn App.look_around(edit self, coming: Size, news: Str) {
+// Ends an action that took time, in which a tide may have changed the cove's lines.
+fn App.finish(edit self, news: Str, take page: Page) {
   @news = news
-  if @game.next_tide() > coming { @has_unseen_tide = true }
-  if @has_unseen_tide { @news = "{news} {words.latest_tide(@game.sea)}".trim() }
   @step_to_nearest(_ => true)
   if @game.line_at(@standing) is none { @standing = highest }
+  @turn_to(page)
 }
 
 pub fn App.walk(edit self, direction: Direction) {
-  coming = @game.next_tide()
   @game.walk(direction)
-  @look_around(coming, "")
+  @finish("", :beach)
 }
 
 pub fn App.wait(edit self) {
-  coming = @game.next_tide()
   @game.wait()
-  @look_around(coming, "You wait.")
+  @finish("You wait.", :beach)
 }
 
 pub fn App.comb(edit self) {
-  coming = @game.next_tide()
   found = @game.comb(@standing) catch reason {
     @news = words.refusal(reason)
     return
   }
 
-  @look_around(coming, if found.is_empty() { "Sandhoppers, but no duck." } else { "" })
-  if not found.is_empty() { @page = :find(found) }
+  if found.is_empty() {
+    @finish("Sandhoppers, but no duck.", :beach)
+  } else {
+    @finish("", :find(found))
+  }
 }
 
 pub fn App.put_find_away(edit self) {
-  @page = if @game.is_won() { :full_set } else { :beach }
+  @turn_to(if @game.is_won() { :full_set } else { :beach })
 }
 
 pub fn App.open_notebook(edit self) {
   @use_notebook(:open)
-  @page = :notebook
+  @turn_to(:notebook)
 }
 
 pub fn App.use_notebook(edit self, action: NotebookAction) { @notebook_refusal = @attempt(action) }
@@ -133,8 +144,7 @@ fn App.attempt(edit self, action: NotebookAction) -> Text? {
 }
 
 fn App.look_up(edit self) {
-  coming = @game.next_tide()
   @game.look_up(@notebook.cursor.tide)
   @notebook.after_lookup(@game.sea)
-  @look_around(coming, "You read the harbor log.")
+  @finish("You read the harbor log.", :notebook)
 }

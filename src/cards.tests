@@ -77,7 +77,7 @@ test "a find names and counts its ducks, and pictures the first three" {
 
     found = game.comb(height)
     total += found.size
-    var app = App { game, page: :find(found) }
+    var app = App { ..App(1), game, page: :find(found) }
     screen = press(edit app, "")
     (picture, _) = screen.cut_text("Something yellow!")
     expect found.first_items(3).all(number => picture.contains("█No. {number}█"))
@@ -124,7 +124,7 @@ test "the closing title follows from how many lines were combed in vain" {
 
   // The ferry landed on day 10, which counts.
   days = game.now / (24 * 60) - 8
-  var app = App { game, page: :find([1]) }
+  var app = App { ..App(1), game, page: :find([1]) }
   screen = press(edit app, " ")
   expect screen.contains("Every duck in {days} days, with {in_vain} line")
   expect screen.contains("The islanders call you {title}. This was seed 1.")

@@ -159,7 +159,7 @@ fn step_by_hand(from: Cell, rows: [Row]) -> Cell? {
 
 // Tries d from every cell, with this notebook's marks and guesses.
 fn expect_steps_as_by_hand(game: Game, book: Notebook) {
-  var app = App { game }
+  var app = App { ..App(1), game }
   size = (80, 6 + grid.row_count(game.sea))
   rows = read_rows(as_shown(frame_after(edit app, "n" + "k".repeat(size.1), size), :no_color))
   expect rows.size == grid.row_count(game.sea)

@@ -54,20 +54,20 @@ fn show_rules(edit app: App) {
   is_dry = app.game.is_dry
   ui.canvas((edit frame) => cards.draw_rules(edit frame, is_dry, app.palette))
   rules_keys(edit app, if is_dry { [] } else { [("→", "the wet diary")] })
-  if not is_dry and is_either_pressed(:right, 'l') { app.page = :wet_rules }
+  if not is_dry and is_either_pressed(:right, 'l') { app.turn_to(:wet_rules) }
 }
 
 fn show_wet_rules(edit app: App) {
   ui.canvas((edit frame) => cards.draw_wet_rules(edit frame, app.palette))
   rules_keys(edit app, [("←", "first page")])
-  if is_either_pressed(:left, 'h') { app.page = :rules }
+  if is_either_pressed(:left, 'h') { app.turn_to(:rules) }
 }
 
 fn rules_keys(edit app: App, page_turn: List<(Str, Str)>) {
   key_bar(page_turn + [("space", "to the beach"), ("n", "notebook"), ("q", "quit")])
-  if is_dismissed() { app.page = :beach }
+  if is_dismissed() { app.turn_to(:beach) }
   if ui.is_pressed(:char('n')) { app.open_notebook() }
-  if ui.is_pressed(:char('q')) { app.page = :leaving }
+  if ui.is_pressed(:char('q')) { app.turn_to(:leaving) }
 }
 
 fn show_find(edit app: App, found: [Number]) {
@@ -88,7 +88,7 @@ fn ask_to_leave(edit app: App) {
   scene(app)
   footer("Take the ferry home?", "The game isn't saved.", [("y", "leave"), ("n", "stay")])
   if ui.is_pressed(:char('y')) { ui.quit() }
-  if is_either_pressed(:escape, 'n') { app.page = :beach }
+  if is_either_pressed(:escape, 'n') { app.turn_to(:beach) }
 }
 
 fn scene(app: App) {
@@ -102,8 +102,6 @@ fn scene(app: App) {
 }
 
 fn show_beach(edit app: App) {
-  // This is the only page that shows the news.
-  app.has_unseen_tide = false
   scene(app)
   footer(words.underfoot(app.game, app.standing), app.news, [
     ("←→", "walk 1h"),
@@ -122,8 +120,8 @@ fn show_beach(edit app: App) {
   if ui.is_pressed(:char(' ')) { app.comb() }
   if ui.is_pressed(:char('w')) { app.wait() }
   if ui.is_pressed(:char('n')) { app.open_notebook() }
-  if ui.is_pressed(:char('?')) { app.page = :rules }
-  if ui.is_pressed(:char('q')) { app.page = :leaving }
+  if ui.is_pressed(:char('?')) { app.turn_to(:rules) }
+  if ui.is_pressed(:char('q')) { app.turn_to(:leaving) }
 }
 
 // There's no room for every key, so on a blot its own take the place of s.
@@ -166,8 +164,8 @@ fn show_notebook(edit app: App, rows: Size) {
   if ui.is_pressed(:char('s')) { app.use_notebook(:back_to_sighting) }
   if ui.is_pressed(:char('g')) { app.use_notebook(:step_guess) }
   if ui.is_pressed(:char('a')) { app.use_notebook(:look_up) }
-  if ui.is_pressed(:char('?')) { app.page = :rules }
-  if is_either_pressed(:escape, 'n') or ui.is_pressed(:char('q')) { app.page = :beach }
+  if ui.is_pressed(:char('?')) { app.turn_to(:rules) }
+  if is_either_pressed(:escape, 'n') or ui.is_pressed(:char('q')) { app.turn_to(:beach) }
 }
 
 fn title_bar(game: Game) {
