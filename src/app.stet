@@ -97,7 +97,7 @@ pub fn App.wait(edit self) {
 
 pub fn App.comb(edit self) {
   found = @game.comb(@standing) catch reason {
-    @news = words.refusal(reason)
+    @news = words.comb_refusal(reason)
     return
   }
 

@@ -1,6 +1,6 @@
 // Steps between a cove's lines and combs them, by the beach's keys.
 import random
-import ./game { Refusal }
+import ./game { CombRefusal }
 import ./players
 import ./screens { on_the_beach, press }
 import ./tide_table
@@ -28,7 +28,7 @@ test "space combs the line underfoot, and says why if it can't" {
 // Walks round the island until the player is beside a line that the flood has covered, by day.
 fn beside_a_flooded_line() -> App {
   var app = on_the_beach()
-  while app.game.refusal(app.standing) != :under_water {
+  while app.game.comb_refusal(app.standing) != :under_water {
     app.walk(:clockwise)
     app.step_down()
   }
@@ -59,9 +59,9 @@ test "only a line that the next tide will take is ever awash" (seed: Int) {
 
 test "space says that it's too dark, or that the cove has no line" {
   (reason, answer) =
-    each((Refusal.too_dark, "too dark to comb"), (Refusal.no_line, "no line here to comb"))
+    each((CombRefusal.too_dark, "too dark to comb"), (CombRefusal.no_line, "no line here to comb"))
   var app = on_the_beach()
-  while app.game.refusal(app.standing) != reason { app.walk(:clockwise) }
+  while app.game.comb_refusal(app.standing) != reason { app.walk(:clockwise) }
   screen = press(edit app, " ")
   expect screen.contains(answer) and screen.contains("swept clean") == (reason is :no_line)
 }
@@ -79,8 +79,10 @@ test "whatever the footer says of a line is true of the one underfoot" {
   var app = on_the_beach(seed), rng = random.new(seed)
   for _ in 0..150 {
     screen = press(edit app, strokes[rng.below(strokes.size)])
-    for reason in Refusal.all {
-      if screen.contains(words.refusal(reason)) { expect app.game.refusal(app.standing) == reason }
+    for reason in CombRefusal.all {
+      if screen.contains(words.comb_refusal(reason)) {
+        expect app.game.comb_refusal(app.standing) == reason
+      }
     }
 
     // A tide may have taken the line while it was being combed.

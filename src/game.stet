@@ -29,7 +29,7 @@ pub table Direction | steps: Int {
   anticlockwise     | -1
 }
 
-pub type Refusal = no_line | already_combed | too_dark | under_water
+pub type CombRefusal = no_line | already_combed | too_dark | under_water
 pub type LookupRefusal = no_blot | away_from_harbor | too_dark
 
 pub type Game {
@@ -166,7 +166,7 @@ pub fn Game.flotsam_at(self, height: Height) -> List<Kind> {
   flotsam.kinds_at(:ashore(@cove, height), @sea.flotsam)
 }
 
-pub fn Game.refusal(self, height: Height) -> Refusal? {
+pub fn Game.comb_refusal(self, height: Height) -> CombRefusal? {
   line = @line_at(height) else return :no_line
   if line.is_combed { return :already_combed }
   if not calendar.is_daylight(@now) { return :too_dark }
@@ -226,7 +226,7 @@ pub fn Game.comb(edit self, height: Height) -> List<Number> {
     @sea.flotsam[at].place == drifted(thing.place, @sea.diary, first)
   }
 
-  if @refusal(height) is some(reason) { fail reason }
+  if @comb_refusal(height) is some(reason) { fail reason }
   found = @sea.comb(Spot { cove: @cove, height })
   if found.is_empty() { @combed_in_vain += 1 }
   @pass_time_until(@now + combing_time)

@@ -168,14 +168,14 @@ fn look_of(cell: Cell, book: Notebook, game: Game) -> Look {
   if faces(cell.cove, guess) { :guessed_line } else { :guessed_bare }
 }
 
-// Names the followed duck if it's one of these, or else the first. A ? marks a guess, and a + says
-// that there are more. The followed duck's ? comes first, so that the pencil is seen to work.
+// Names the followed duck if it's one of these, or else the first. A ? is a pencil mark, and a +
+// says that there are more. The followed duck's ? comes first, so the pencil is seen to work.
 fn label(numbers: [Number], cell: Cell, look: Look, book: Notebook, sea: Sea) -> Text? {
   shown = try (numbers.first_where(number => number == book.following) else numbers.first())
-  is_guess = book.mark(shown, sea) == cell
-  shows_guess = is_guess and (numbers.size == 1 or shown == book.following)
-  sign = if shows_guess { "?" } else if numbers.size > 1 { "+" } else { " " }
-  if look is :bare or not is_guess { return "{shown}{sign}".pad_start(3) }
+  is_marked = book.mark(shown, sea) == cell
+  shows_mark = is_marked and (numbers.size == 1 or shown == book.following)
+  sign = if shows_mark { "?" } else if numbers.size > 1 { "+" } else { " " }
+  if look is :bare or not is_marked { return "{shown}{sign}".pad_start(3) }
 
   // Other ducks are traced through this cell, so it has to show under a mark, even in place of
   // the sign. A sighting needs none of it, since no duck is sighted where a line was left.

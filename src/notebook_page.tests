@@ -159,9 +159,9 @@ test "a cell names a missing duck just where it was last seen or is pencilled in
       }
 
       named = here.first_where(duck => duck.number == book.following) else here[0]
-      is_guess =
+      shows_mark =
         is_pencilled_in(named, cell, book) and (here.size == 1 or named.number == book.following)
-      sign = if is_guess { "?" } else if here.size > 1 { "+" } else { "" }
+      sign = if shows_mark { "?" } else if here.size > 1 { "+" } else { "" }
       expect shown
         == match (under_mark != "" and is_pencilled_in(named, cell, book), named.number) {
           (false, _) => "{named.number}{sign}"

@@ -58,14 +58,14 @@ pub fn reader(game: Game) -> Move {
   steps = steps_to(game, spot)
   if steps < 0 { return :left }
   if steps > 0 { return :right }
-  if game.refusal(spot.height) is none { :comb(spot.height) } else { :wait }
+  if game.comb_refusal(spot.height) is none { :comb(spot.height) } else { :wait }
 }
 
 // Walks round the island by day, and combs every line.
 pub fn plodder(game: Game) -> Move {
   if not calendar.is_daylight(game.now) { return :wait }
   for height in lowest..=highest {
-    if game.refusal(height) is none { return :comb(height) }
+    if game.comb_refusal(height) is none { return :comb(height) }
   }
 
   :right

@@ -3,7 +3,7 @@ import ./blots
 import ./calendar
 import ./cargo { Number }
 import ./drift { Height }
-import ./game { Game, LookupRefusal, Refusal }
+import ./game { CombRefusal, Game, LookupRefusal }
 import ./grid { Cell }
 import ./island { cove_name }
 import ./known
@@ -13,7 +13,7 @@ import ./sea { Sea }
 import ./tide_table { metres }
 import ./tracing { DriftRefusal }
 
-pub table refusal(reason: Refusal) -> Str {
+pub table comb_refusal(reason: CombRefusal) -> Str {
   :no_line        => "There's no line here to comb."
   :already_combed => "You've been through this line already."
   :too_dark       => "It's too dark to comb. You can walk on, or wait for dawn."
