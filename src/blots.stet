@@ -20,13 +20,13 @@ pub spec fn are_true(blots: Map<Size, Blot>, diary: [Tide]) -> Bool {
 }
 
 spec fn is_true(blot: Blot, tide: Tide) -> Bool {
-  :wind(seen) = blot else return true
-  every cove, was_line in seen { was_line == faces(cove, tide.wind) }
+  :wind(cells) = blot else return true
+  every cove, was_line in cells { was_line == faces(cove, tide.wind) }
 }
 
 // Whether this tide's wind is blotted, and this cove's cell hasn't been filled in.
 pub spec fn is_unknown(blots: Map<Size, Blot>, tide: Size, cove: Cove) -> Bool {
-  blots.get(tide) is some(:wind(seen)) and not seen.has(cove)
+  blots.get(tide) is some(:wind(cells)) and not cells.has(cove)
 }
 
 // Whether `blot` is `earlier` with just what a player on this cove can add to it.
@@ -41,8 +41,8 @@ spec fn is_visited(
   match earlier {
     :current(before) =>
       blot is :current(clue) and clues.is_noted(clue, before, sea.flotsam, cove, time)
-    :wind(before) => blot is :wind(seen) and every each: Cove {
-      seen.get(each)
+    :wind(before) => blot is :wind(cells) and every each: Cove {
+      cells.get(each)
         == if each == cove and number < sea.diary.size and is_unreached(number, sea.diary) {
           some(faces(cove, sea.diary[number].wind))
         } else {
@@ -68,7 +68,7 @@ pub spec fn are_visited(
 spec fn are_sighted(cells: Map<Cove, Bool>, number: Size, ducks: [Duck]) -> Bool {
   every cove: Cove {
     is_sighted = any duck in ducks {
-      duck.last_seen is some(seen) and seen.tide == number and seen.cove == cove
+      duck.last_seen is some(sighting) and sighting.tide == number and sighting.cove == cove
     }
 
     cells.get(cove) == if is_sighted { some(false) } else { none }
@@ -82,7 +82,7 @@ fn sighted_cells(number: Size, ducks: [Duck]) -> Map<Cove, Bool> {
 
   var cells = Map<Cove, Bool>()
   for duck in ducks {
-    if duck.last_seen is some(seen) and seen.tide == number { cells[seen.cove] = false }
+    if duck.last_seen is some(sighting) and sighting.tide == number { cells[sighting.cove] = false }
   }
 
   cells
@@ -127,8 +127,8 @@ pub fn Blot.after_visit(self, number: Size, sea: Sea, cove: Cove, time: Time) ->
   match self {
     :current(clue) => :current(clue.after_visit(sea.flotsam, cove, time))
     :wind(_) if is_swept(number, sea.diary) => self
-    :wind(seen) => {
-      var cells = copy seen
+    :wind(before) => {
+      var cells = copy before
       cells[cove] = sea.lines.has(Spot { cove, height: sea.diary[number].height })
       :wind(cells)
     }

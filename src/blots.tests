@@ -63,7 +63,7 @@ test "a cell is known just if its cove was visited in time or it has shown a sig
     for cove in Point.all {
       was_seen =
         visits.any(((visited, time)) => visited == cove and time < almanac.time_of(sweeper))
-      was_shown = shown.any(seen => seen.tide == tide and seen.cove == cove)
+      was_shown = shown.any(sighting => sighting.tide == tide and sighting.cove == cove)
       truth = faces(cove, game.sea.diary[tide].wind)
       expect cells_of(game, cove)[at] == if was_seen or was_shown { truth } else { none }
     }
@@ -173,8 +173,8 @@ fn model_clues(game: Game, number: Size) -> List<(Kind, Cove)> {
   moves_a_duck = before.ducks.any(duck => {
     is_out_of_reach = duck.place is :ashore(_, height) and height > diary[number].height
     not is_out_of_reach
-      and game.sea.duck(duck.number).last_seen is some(seen)
-      and seen.tide < number
+      and game.sea.duck(duck.number).last_seen is some(sighting)
+      and sighting.tide < number
   })
 
   var found = List<(Kind, Cove)>()

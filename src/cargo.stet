@@ -26,14 +26,14 @@ pub fn Duck.after(self, tide: Tide, watch: Watch) -> Duck {
 }
 
 // Where a reader of the diary would say that a sighted duck is now.
-pub spec fn traced(seen: Sighting, diary: [Tide]) -> Place {
-  drifted(:afloat(seen.cove, 0), diary, seen.tide + 1)
+pub spec fn traced(sighting: Sighting, diary: [Tide]) -> Place {
+  drifted(:afloat(sighting.cove, 0), diary, sighting.tide + 1)
 }
 
 // Whether the diary accounts for the duck. One that nobody has seen must still be far out.
 pub spec fn is_traceable(duck: Duck, diary: [Tide]) -> Bool {
-  seen = duck.last_seen else return duck.place is :afloat(_, miles_out) and miles_out > 0
-  seen.tide < diary.size and (duck.place is :bagged or duck.place == traced(seen, diary))
+  sighting = duck.last_seen else return duck.place is :afloat(_, miles_out) and miles_out > 0
+  sighting.tide < diary.size and (duck.place is :bagged or duck.place == traced(sighting, diary))
 }
 
 pub spec fn is_with_escort(duck: Duck, flotsam: [Flotsam]) -> Bool {

@@ -67,9 +67,9 @@ fn clue_from(spilled: Flotsam, number: Size, diary: [Tide]) -> Clue? {
 
 // Whether the duck was afloat or lifted at this tide, after its last sighting.
 fn was_adrift(duck: Duck, number: Size, diary: [Tide]) -> Bool {
-  seen = duck.last_seen else return false
-  if seen.tide >= number { return false }
-  place = replay(:afloat(seen.cove, 0), diary[..number], seen.tide + 1)
+  sighting = duck.last_seen else return false
+  if sighting.tide >= number { return false }
+  place = replay(:afloat(sighting.cove, 0), diary[..number], sighting.tide + 1)
   if place is :ashore(_, height) { diary[number].reaches(height) } else { true }
 }
 
@@ -85,11 +85,11 @@ pub spec fn is_noted(clue: Clue, earlier: Clue, things: [Flotsam], cove: Cove, t
     or (earlier.first_seen is none
       and clue.kind == earlier.kind
       and clue.off == earlier.off
-      and clue.first_seen is some(seen)
-      and seen.time == time
-      and seen.spot.cove == cove
+      and clue.first_seen is some(glimpse)
+      and glimpse.time == time
+      and glimpse.spot.cove == cove
       and any thing in things {
-        thing.kind == clue.kind and thing.place == :ashore(cove, seen.spot.height)
+        thing.kind == clue.kind and thing.place == :ashore(cove, glimpse.spot.height)
       })
 }
 

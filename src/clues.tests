@@ -29,17 +29,20 @@ test "a clue's thing is noted where and when it's first seen, even if a tide has
   waits: u8,
   moves: List<Move>,
 ) {
-  var game = Game(seed), seen = Map<Kind, Glimpse>()
+  var game = Game(seed), glimpses = Map<Kind, Glimpse>()
   landing = clues_of(game)
   for move in List.filled(waits / 8, Move.wait) + moves + List.filled(8, Move.right) {
     for thing in game.sea.flotsam {
       if thing.place is :ashore(cove, height) and cove == game.cove {
-        _ = seen.get_or_insert(thing.kind, Glimpse { spot: Spot { cove, height }, time: game.now })
+        _ = glimpses.get_or_insert(thing.kind, Glimpse {
+          spot: Spot { cove, height },
+          time: game.now,
+        })
       }
     }
 
     expect clues_of(game)
-      == landing.map(((tide, clue)) => (tide, Clue { ..clue, first_seen: seen.get(clue.kind) }))
+      == landing.map(((tide, clue)) => (tide, Clue { ..clue, first_seen: glimpses.get(clue.kind) }))
     make(edit game, move)
   }
 }
@@ -63,8 +66,8 @@ fn after_keys(seed: Int, keys: Str) -> App {
 // Returns the currents that take a clue's thing to where it was first seen, by this time.
 fn currents_that_fit(game: Game, tide: Size, time: Time) -> List<Current> {
   some(:current(clue)) = game.blots.get(tide) else panic("there's no clue")
-  seen = clue.first_seen else panic("it hasn't been seen")
-  deduce_currents(tide, clue.off, seen.spot, game.sea.diary[..almanac.latest(time) + 1])
+  glimpse = clue.first_seen else panic("it hasn't been seen")
+  deduce_currents(tide, clue.off, glimpse.spot, game.sea.diary[..almanac.latest(time) + 1])
 }
 
 test "a clue says if its thing had moved since the landing, and then it's traced to that time" {
@@ -112,8 +115,8 @@ fn expect_clues_to_fit(seed: Int, moves: [Move]) {
 
   for (tide, clue) in clues_of(app.game) {
     says_moved = app.read_clue(tide).has(moved)
-    if clue.first_seen is some(seen) {
-      fitting = currents_that_fit(app.game, tide, if says_moved { seen.time } else { landing })
+    if clue.first_seen is some(glimpse) {
+      fitting = currents_that_fit(app.game, tide, if says_moved { glimpse.time } else { landing })
       expect fitting.has(app.game.sea.diary[tide].current) and (says_moved or fitting.size == 1)
     }
 

@@ -62,7 +62,7 @@ pub type Game {
 
   // No sighting is on an unknown cell, and a cell that's known never becomes unknown again.
   claim every duck in @sea.ducks {
-    if duck.last_seen is some(seen) { not is_unknown(@blots, seen.tide, seen.cove) }
+    if duck.last_seen is some(sighting) { not is_unknown(@blots, sighting.tide, sighting.cove) }
   }
   claim every method {
     every tide: Size {

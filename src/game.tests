@@ -62,7 +62,12 @@ test "the notebook leads to every duck, whatever the player does" (seed: Int, mo
     make(edit game, move)
     expect game.sea.diary.size == game.next_tide()
     for duck in game.sea.ducks {
-      deduced = if duck.last_seen is some(seen) { deduce(seen, game.sea.diary) } else { none }
+      deduced = if duck.last_seen is some(sighting) {
+        deduce(sighting, game.sea.diary)
+      } else {
+        none
+      }
+
       match duck.place {
         :ashore(cove, height) => expect deduced == Spot { cove, height }
         :afloat(_, _) => expect deduced is none
@@ -112,7 +117,7 @@ test "over a year, ducks are sighted again off every cove" {
   while game.days_spent() < 365 {
     game.wait()
     for duck in game.sea.ducks {
-      if duck.last_seen is some(seen) and seen.tide >= first { coves.add(seen.cove) }
+      if duck.last_seen is some(sighting) and sighting.tide >= first { coves.add(sighting.cove) }
     }
   }
 
@@ -153,7 +158,7 @@ fn mended_diary(game: Game) -> List<Tide> {
   var diary = copy game.sea.diary
   for number, blot in game.blots {
     match blot {
-      :wind(seen) => diary[number].wind = deduce_wind(Point.all.filter(cove => seen[cove]))
+      :wind(cells) => diary[number].wind = deduce_wind(Point.all.filter(cove => cells[cove]))
       :current(_) => diary[number].current = 0
     }
   }
@@ -161,8 +166,9 @@ fn mended_diary(game: Game) -> List<Tide> {
   // The earlier clue may have drifted through the later blot.
   for number in reverse 0..diary.size {
     some(:current(clue)) = game.blots.get(number) else continue
-    seen = clue.first_seen else panic("every cove has been visited")
-    [current] = deduce_currents(number, clue.off, seen.spot, diary) else panic("it's not settled")
+    glimpse = clue.first_seen else panic("every cove has been visited")
+    [current] =
+      deduce_currents(number, clue.off, glimpse.spot, diary) else panic("it's not settled")
     diary[number].current = current
   }
 

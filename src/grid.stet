@@ -11,7 +11,7 @@ pub data Cell { tide: Size, cove: Cove }
 
 pub fn row_count(sea: Sea) -> Size { sea.diary.size + tides_ahead }
 
-pub fn cell_of(seen: Sighting) -> Cell { Cell { tide: seen.tide, cove: seen.cove } }
+pub fn cell_of(sighting: Sighting) -> Cell { Cell { tide: sighting.tide, cove: sighting.cove } }
 
 // Whether this tide comes after the cursor's, and would reach its line.
 pub fn is_threat(tide: Size, cursor: Cell) -> Bool {

@@ -42,7 +42,7 @@ fn Notebook.follow(edit self, duck: Number?, sea: Sea) {
 
 pub fn Notebook.back_to_sighting(edit self, sea: Sea) {
   number = @following else return
-  if leads(sea).get(number) is some(seen) { @cursor = cell_of(seen) }
+  if leads(sea).get(number) is some(sighting) { @cursor = cell_of(sighting) }
 }
 
 pub fn Notebook.follow_next(edit self, sea: Sea) {

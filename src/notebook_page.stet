@@ -185,8 +185,8 @@ fn label(numbers: [Number], cell: Cell, look: Look, book: Notebook, sea: Sea) ->
 fn draw_cell(edit frame: Frame, row: Int, cell: Cell, book: Notebook, game: Game, inks: Inks) {
   sea = game.sea
   var here = List<Number>()
-  for number, seen in leads(sea) {
-    if cell_of(seen) == cell or book.mark(number, sea) == cell { here.push(number) }
+  for number, sighting in leads(sea) {
+    if cell_of(sighting) == cell or book.mark(number, sea) == cell { here.push(number) }
   }
 
   look = look_of(cell, book, game)

@@ -50,7 +50,7 @@ fn Visit.page(self) -> Page {
 }
 
 fn is_unknown(cell: Cell, game: Game) -> Bool {
-  game.blots.get(cell.tide) is some(:wind(seen)) and not seen.has(cell.cove)
+  game.blots.get(cell.tide) is some(:wind(cells)) and not cells.has(cell.cove)
 }
 
 fn date_in_row(time: Time) -> Text {
@@ -126,11 +126,13 @@ test "the first tide that reaches the cursor's is on the page, or else is named"
 }
 
 fn was_seen_in(duck: Duck, cell: Cell) -> Bool {
-  duck.last_seen is some(seen) and seen.tide == cell.tide and seen.cove == cell.cove
+  duck.last_seen is some(sighting) and sighting.tide == cell.tide and sighting.cove == cell.cove
 }
 
 fn is_pencilled_in(duck: Duck, cell: Cell, book: Notebook) -> Bool {
-  book.marks.get(duck.number) == cell and duck.last_seen is some(seen) and seen.tide <= cell.tide
+  book.marks.get(duck.number) == cell
+    and duck.last_seen is some(sighting)
+    and sighting.tide <= cell.tide
 }
 
 test "a cell names a missing duck just where it was last seen or is pencilled in" (visit: Visit) {
@@ -203,9 +205,9 @@ test "the words above and below the grid are true" (visit: Visit) {
 
   (report, entry) = (lines[lines.size - 3], lines[lines.size - 2])
   if sighted.first_where(duck => duck.number == book.following) is some(duck) {
-    seen = duck.last_seen else panic("it was sighted")
+    sighting = duck.last_seen else panic("it was sighted")
     expect report.contains(
-      "No. {duck.number} off {cove_name(seen.cove)} on {calendar.date(almanac.time_of(seen.tide))}"
+      "No. {duck.number} off {cove_name(sighting.cove)} on {calendar.date(almanac.time_of(sighting.tide))}"
     )
   } else {
     expect sighted.is_empty() and report.contains("Nobody has seen")

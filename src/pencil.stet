@@ -11,8 +11,8 @@ pub fn toggle_mark(edit book: Notebook, sea: Sea) {
   claim succeeds
     == (book.following is some(number)
       and sea.duck(number).place is not :bagged
-      and sea.duck(number).last_seen is some(seen)
-      and seen.tide <= book.cursor.tide < sea.diary.size)
+      and sea.duck(number).last_seen is some(sighting)
+      and sighting.tide <= book.cursor.tide < sea.diary.size)
 
   // A mark is only lost by rubbing it out, or to a new one that counts.
   claim every number: Number {
@@ -27,10 +27,10 @@ pub fn toggle_mark(edit book: Notebook, sea: Sea) {
   claim book.cursor == old book.cursor and book.following == old book.following
 
   number = book.following else fail PencilRefusal.no_duck
-  seen = leads(sea).get(number) else fail PencilRefusal.no_duck
+  sighting = leads(sea).get(number) else fail PencilRefusal.no_duck
 
   // A mark has to be where it will show, or it would take the old one's place unseen.
-  if book.cursor.tide < seen.tide { fail PencilRefusal.before_sighting }
+  if book.cursor.tide < sighting.tide { fail PencilRefusal.before_sighting }
   if book.cursor.tide >= sea.diary.size { fail PencilRefusal.still_to_come }
   if book.marks.get(number) == book.cursor {
     _ = book.marks.swap_remove(number)

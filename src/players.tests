@@ -19,9 +19,9 @@ pub fn make(edit game: Game, move: Move) {
 
 // Works out where a sighted duck is stranded, or none if it's afloat. This is written from the
 // rules in README.md, and shares no code with the sea.
-pub fn deduce(seen: Sighting, diary: [Tide]) -> Spot? {
-  var cove = Int(seen.cove), stranded_at: Height? = none
-  for tide in diary[seen.tide + 1..] {
+pub fn deduce(sighting: Sighting, diary: [Tide]) -> Spot? {
+  var cove = Int(sighting.cove), stranded_at: Height? = none
+  for tide in diary[sighting.tide + 1..] {
     if stranded_at is some(height) and tide.height < height { continue }
     cove = (cove + tide.current + 8) % 8
     is_onshore = tide.wind is some(wind) and (cove - Int(wind) + 9) % 8 <= 2

@@ -29,7 +29,7 @@ pub type Sea {
 
   // No duck is reported afloat where that tide stranded everything.
   claim every duck in @ducks {
-    if duck.last_seen is some(seen) { not faces(seen.cove, @diary[seen.tide].wind) }
+    if duck.last_seen is some(sighting) { not faces(sighting.cove, @diary[sighting.tide].wind) }
   }
 
   // Every stranded duck lies in a line that hasn't been combed.
@@ -89,7 +89,9 @@ pub fn Sea.high_tide(edit self, tide: Tide, lookout: Cove) {
     earlier = (old @ducks)[at]
     was_far_out = earlier.place is :afloat(_, miles_out) and miles_out > 0
     if duck.place is :afloat(cove, 0) and (was_far_out or cove == lookout) {
-      duck.last_seen is some(seen) and seen.tide == old @diary.size and seen.cove == cove
+      duck.last_seen is some(sighting)
+        and sighting.tide == old @diary.size
+        and sighting.cove == cove
     } else {
       duck.last_seen == earlier.last_seen
     }

@@ -112,8 +112,8 @@ pub fn rewritten(sea: Sea, number: Size, tide: Tide, here: Cove) -> Sea {
 }
 
 // Returns a sea in which this is the duck's last sighting, whatever the diary says.
-pub fn with_sighting(sea: Sea, number: Number, seen: Sighting) -> Sea {
+pub fn with_sighting(sea: Sea, number: Number, sighting: Sighting) -> Sea {
   var other = copy sea
-  other.ducks[number - 1].last_seen = seen
+  other.ducks[number - 1].last_seen = sighting
   other
 }

@@ -11,7 +11,7 @@ import ./screens { as_shown, frame_after, on_the_beach, palettes, press, visible
 fn note_for(mark: Cell, game: Game) -> Text {
   sea = game.sea
   tide = sea.diary[mark.tide]
-  is_unknown = game.blots.get(mark.tide) is some(:wind(seen)) and not seen.has(mark.cove)
+  is_unknown = game.blots.get(mark.tide) is some(:wind(cells)) and not cells.has(mark.cove)
   if not is_unknown and not faces(mark.cove, tide.wind) { return "afloat?" }
   if sea.diary[mark.tide + 1..].any(later => later.height >= tide.height) { return "swept!" }
   "{mark.cove.letters} {tide_table.metres(tide.height)}?"
@@ -37,7 +37,7 @@ test "the list says what the diary says of each mark, and no more" (
     note = match duck.last_seen {
       none => "no word"
       some(_) if duck.place is :bagged => "✓ bagged"
-      some(seen) if seen.tide > mark.tide => "sighted"
+      some(sighting) if sighting.tide > mark.tide => "sighted"
       some(_) => note_for(mark, app.game)
     }
 

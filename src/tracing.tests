@@ -215,8 +215,8 @@ test "in a dry diary, d leads from each sighting to where that duck is now" (
 ) {
   var game = Game(seed, is_dry: true)
   for move in moves { players.make(edit game, move) }
-  for number, seen in notebook.leads(game.sea) {
-    var book = Notebook { cursor: grid.cell_of(seen) }
+  for number, sighting in notebook.leads(game.sea) {
+    var book = Notebook { cursor: grid.cell_of(sighting) }
     refusal = drift_until_refused(edit book, game)
     Cell { tide, cove } = book.cursor
     expect game.sea.duck(number).place == match refusal {

@@ -67,11 +67,11 @@ const witnesses = ["The ferryman", "A crabber", "The vicar", "A painter", "A div
 
 pub fn report(following: Number?, sea: Sea) -> Text {
   number = following else return "Nobody has seen the missing ducks yet. They're still far out."
-  seen = sea.duck(number).last_seen else panic("only a sighted duck is followed")
-  witness = witnesses[(seen.tide + Int(seen.cove)) % witnesses.size]
-  date = calendar.date(tide_table.time_of(seen.tide))
-  company = if seen.beside is some(kind) { ", beside {kind.title}" } else { "" }
-  rest = " saw No. {number} off {cove_name(seen.cove)} on {date}{company}."
+  sighting = sea.duck(number).last_seen else panic("only a sighted duck is followed")
+  witness = witnesses[(sighting.tide + Int(sighting.cove)) % witnesses.size]
+  date = calendar.date(tide_table.time_of(sighting.tide))
+  company = if sighting.beside is some(kind) { ", beside {kind.title}" } else { "" }
+  rest = " saw No. {number} off {cove_name(sighting.cove)} on {date}{company}."
   if witness.size + rest.size <= footer_width { witness + rest } else { "Someone{rest}" }
 }
 
@@ -120,11 +120,11 @@ pub fn about_cell(cell: Cell, game: Game) -> Text {
 pub fn clue(tide: Size, game: Game) -> List<Text> {
   given = known.clue(tide, game) else return []
   start = "Clue: {given.kind.title} was afloat off {given.off.letters} just before this tide."
-  seen = given.first_seen else return [start, "You haven't come across it on a beach yet."]
-  place = "on {seen.spot.cove.letters} at {metres(seen.spot.height)}"
-  time = "on {calendar.date(seen.time)} at {calendar.clock(seen.time)}"
+  glimpse = given.first_seen else return [start, "You haven't come across it on a beach yet."]
+  place = "on {glimpse.spot.cove.letters} at {metres(glimpse.spot.height)}"
+  time = "on {calendar.date(glimpse.time)} at {calendar.clock(glimpse.time)}"
   var lines: List<Text> = [start, "You first saw it {place}, {time}."]
-  if seen.had_moved(game.sea.diary) {
+  if glimpse.had_moved(game.sea.diary) {
     lines.push("It moved after you landed, so trace it to then. More than one current may fit.")
   }
 

@@ -19,8 +19,8 @@ test "every report of a sighting fits between the margins of 80 columns, on any 
   for tide in first..first + witnesses.size {
     for cove in Point.all {
       for beside in Kind.all {
-        seen = Sighting { tide, cove, beside }
-        text = report(12, with_sighting(sea, 12, seen))
+        sighting = Sighting { tide, cove, beside }
+        text = report(12, with_sighting(sea, 12, sighting))
         expect text.char_count() <= 78
         expect text.ends_with("on {calendar.date(almanac.time_of(tide))}, beside {beside.title}.")
       }
