@@ -1,6 +1,6 @@
 // Draws the tide table and the weather diary side by side, with a grid for tracing ducks.
 import colors { ColorSupport }
-import extra/tui { Frame }
+import extra/tui { Frame, Style }
 import ./calendar { Time }
 import ./cargo { Number }
 import ./drift { Current, lowest }
@@ -109,29 +109,45 @@ fn row_date(time: Time) -> Text {
   if day < 100 { calendar.date(time) } else { "{day}" }
 }
 
+// The background of this tide's row.
+fn tint_of(tide: Size, cursor: Cell, inks: Inks) -> Rgb {
+  if tide == cursor.tide { inks.cursor_row } else { inks.page }
+}
+
 fn draw_row(edit frame: Frame, row: Int, tide: Size, book: Notebook, game: Game, inks: Inks) {
-  sea = game.sea
-  page = if tide == book.cursor.tide { inks.cursor_row } else { inks.page }
-  text = if tide < sea.diary.size { ink } else { inks.faint }
-  time = time_of(tide)
-  when = " {row_date(time).pad_end(6)} {calendar.clock(time)}"
-  frame.put(0, row, when.pad_end(frame.columns), text.on(page))
-  frame.put(height_column, row, tide_table.metres(height_of(tide)), text.on(page))
+  tint = tint_of(tide, book.cursor, inks)
+  has_come = tide < game.sea.diary.size
+  draw_time_and_height(edit frame, row, tide, (if has_come { ink } else { inks.faint }).on(tint))
+  draw_bar(edit frame, row, tide, book.cursor, inks)
 
   // A tide that's still to come has no cell to bracket, and few colors can't show the row's tint.
-  if tide == book.cursor.tide { frame.put(0, row, "›", scarlet.on(page, bold: true)) }
+  if tide == book.cursor.tide { frame.put(0, row, "›", scarlet.on(tint, bold: true)) }
 
-  (glyph, color) = if is_threat(tide, book.cursor) { ("■", scarlet) } else { ("▪", inks.bar) }
-  frame.put(bar_column, row, glyph.repeat(height_of(tide) - lowest + 1), color.on(page))
-
-  if tide >= sea.diary.size {
-    if tide == sea.diary.size {
-      frame.put(wind_column, row, "the next tide", inks.faint.on(page))
+  if has_come {
+    draw_weather(edit frame, row, tide, book, game, inks)
+    for cove in Point.all {
+      draw_cell(edit frame, row, Cell { tide, cove }, book, game, inks)
     }
-
-    return
+  } else if tide == game.sea.diary.size {
+    frame.put(wind_column, row, "the next tide", inks.faint.on(tint))
   }
+}
 
+// This tints the whole row too, so it has to be drawn first.
+fn draw_time_and_height(edit frame: Frame, row: Int, tide: Size, style: Style) {
+  time = time_of(tide)
+  when = " {row_date(time).pad_end(6)} {calendar.clock(time)}"
+  frame.put(0, row, when.pad_end(frame.columns), style)
+  frame.put(height_column, row, tide_table.metres(height_of(tide)), style)
+}
+
+fn draw_bar(edit frame: Frame, row: Int, tide: Size, cursor: Cell, inks: Inks) {
+  (glyph, color) = if is_threat(tide, cursor) { ("■", scarlet) } else { ("▪", inks.bar) }
+  bar = glyph.repeat(height_of(tide) - lowest + 1)
+  frame.put(bar_column, row, bar, color.on(tint_of(tide, cursor, inks)))
+}
+
+fn draw_weather(edit frame: Frame, row: Int, tide: Size, book: Notebook, game: Game, inks: Inks) {
   guess = book.guesses.get(tide)
   wind: Text = match known.wind(tide, game) {
     :legible(from) => wind_name(from)
@@ -143,11 +159,9 @@ fn draw_row(edit frame: Frame, row: Int, tide: Size, book: Notebook, game: Game,
     :blotted => guess_or("▒▒", guess)
   }
 
-  frame.put(wind_column, row, wind, text.on(page))
-  frame.put(current_column, row, current, inks.blue.on(page, bold: true))
-  for cove in Point.all {
-    draw_cell(edit frame, row, Cell { tide, cove }, book, game, Inks { ..inks, page })
-  }
+  tint = tint_of(tide, book.cursor, inks)
+  frame.put(wind_column, row, wind, ink.on(tint))
+  frame.put(current_column, row, current, inks.blue.on(tint, bold: true))
 }
 
 // How a cell looks when it's empty, and what's left of that beside a duck's number.
@@ -191,7 +205,8 @@ fn draw_cell(edit frame: Frame, row: Int, cell: Cell, book: Notebook, game: Game
 
   look = look_of(cell, book, game)
   is_followed = here.any(number => number == book.following)
-  under = if is_followed { duck_yellow } else if look is :line { inks.weed } else { inks.page }
+  tint = tint_of(cell.tide, book.cursor, inks)
+  under = if is_followed { duck_yellow } else if look is :line { inks.weed } else { tint }
   column = cell_column(cell.cove)
   if label(here, cell, look, book, sea) is some(text) {
     frame.put(column + 1, row, text, ink.on(under, bold: true))
