@@ -2,8 +2,7 @@
 import colors { ColorSupport }
 import extra/tui { Frame, Style }
 import ./cargo { Number, full_set }
-import ./notebook_page { inks_for }
-import ./paint { Rgb, deep, duck_yellow, foam, ink, paper, rgb, shallows }
+import ./paint { Rgb, deep, duck_yellow, foam, ink, inks_for, paper, rgb, shallows }
 
 const rules = """
   Twelve numbered bath ducks were lost at sea nine days before you came.

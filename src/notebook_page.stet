@@ -9,7 +9,7 @@ import ./grid { Cell, cell_of, first_threat, is_threat }
 import ./island { Point, faces }
 import ./known
 import ./notebook { Guess, Notebook, leads }
-import ./paint { Rgb, deep, duck_yellow, faded, foam, ink, paper, rgb, scarlet, shallows }
+import ./paint { Inks, Rgb, duck_yellow, foam, ink, inks_for, scarlet }
 import ./sea { Sea }
 import ./tide_table { height_of, time_of }
 
@@ -21,26 +21,6 @@ const current_column = 42
 const grid_column = 47
 const cell_width = 4
 const grid_end = grid_column + cell_width * Point.all.size
-
-// `page` and `cursor_row` are backgrounds, as is `weed`, which lies behind a line's cell.
-pub data Inks { page: Rgb, cursor_row: Rgb, weed: Rgb, faint: Rgb, blue: Rgb, bar: Rgb }
-
-// With only 16 colors the paper would round to bright yellow, and the paler inks to gray and cyan.
-pub fn inks_for(palette: ColorSupport) -> Inks {
-  if palette is :ansi16 {
-    (white, blue) = (rgb(0xbbbbbb), rgb(0x0000aa))
-    return Inks { page: white, cursor_row: rgb(0xffffff), weed: white, faint: ink, blue, bar: blue }
-  }
-
-  Inks {
-    page: paper,
-    cursor_row: paper.toward(duck_yellow, 25),
-    weed: rgb(0xc5d3a0),
-    faint: faded,
-    blue: deep,
-    bar: shallows,
-  }
-}
 
 pub fn draw(edit frame: Frame, book: Notebook, game: Game, palette: ColorSupport) {
   sea = game.sea

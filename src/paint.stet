@@ -1,4 +1,5 @@
 // Colors and textures that the pictures share.
+import colors { ColorSupport }
 import random
 import extra/tui { Color, Frame, Style }
 
@@ -35,6 +36,27 @@ pub fn Rgb.toward(self, other: Rgb, share: Percent) -> Rgb {
     red: mix_channel(@red, other.red, share),
     green: mix_channel(@green, other.green, share),
     blue: mix_channel(@blue, other.blue, share),
+  }
+}
+
+// The colors of the paper pages, which are the notebook and the rules. `page` and `cursor_row` are
+// backgrounds, as is `weed`, which lies behind a line's cell.
+pub data Inks { page: Rgb, cursor_row: Rgb, weed: Rgb, faint: Rgb, blue: Rgb, bar: Rgb }
+
+// With only 16 colors the paper would round to bright yellow, and the paler inks to gray and cyan.
+pub fn inks_for(palette: ColorSupport) -> Inks {
+  if palette is :ansi16 {
+    (white, blue) = (rgb(0xbbbbbb), rgb(0x0000aa))
+    return Inks { page: white, cursor_row: rgb(0xffffff), weed: white, faint: ink, blue, bar: blue }
+  }
+
+  Inks {
+    page: paper,
+    cursor_row: paper.toward(duck_yellow, 25),
+    weed: rgb(0xc5d3a0),
+    faint: faded,
+    blue: deep,
+    bar: shallows,
   }
 }
 

@@ -18,6 +18,11 @@ import ./words
 const min_columns = 80
 const min_rows = 24
 const bar_rows = 4  // the title bar and the footer
+const margin = 1    // on each side of a clue, and of the footer's words
+
+// The footer's words are chosen to fit the narrowest terminal, so that they're the same on any.
+pub const footer_width = min_columns - 2 * margin
+
 const wave_period = 600ms
 
 pub fn show(edit app: App) {
@@ -145,13 +150,13 @@ fn show_notebook(edit app: App, rows: Size) {
   book.scroll_to_cursor(rows - notebook_page.heading_rows - clue.size, sea)
   title_bar(app.game)
   ui.canvas((edit frame) => notebook_page.draw(edit frame, book, app.game, app.palette))
-  ui.column(height: :fixed(clue.size), padding: (1, 0), style: foam.on(ink), () => {
+  ui.column(height: :fixed(clue.size), padding: (margin, 0), style: foam.on(ink), () => {
     for line in clue { ui.label(line, style: foam.on(ink)) }
   })
 
   keys = notebook_keys(known.is_blotted(book.cursor.tide, app.game))
   remark = app.notebook_refusal else words.about_cell(book.cursor, app.game)
-  footer(words.report(book.following, sea), remark, keys)
+  footer(words.report(book.following, sea, footer_width), remark, keys)
 
   if is_either_pressed(:left, 'h') { app.use_notebook(:move_across(:anticlockwise)) }
   if is_either_pressed(:right, 'l') { app.use_notebook(:move_across(:clockwise)) }
@@ -184,7 +189,7 @@ fn title_bar(game: Game) {
 }
 
 fn footer(first: Str, second: Str, keys: [(Str, Str)]) {
-  ui.column(height: :fixed(2), padding: (1, 0), style: paper.on(ink), () => {
+  ui.column(height: :fixed(2), padding: (margin, 0), style: paper.on(ink), () => {
     ui.label(first, style: paper.on(ink))
     ui.label(second, style: duck_yellow.on(ink))
   })

@@ -60,19 +60,17 @@ pub fn underfoot(game: Game, height: Height) -> Text {
   "A line of {scenery.wrack_of(line.tide).title} at {metres(height)}{things}{state}."
 }
 
-// What's left of 80 columns between the footer's margins.
-const footer_width = 78
-
 const witnesses = ["The ferryman", "A crabber", "The vicar", "A painter", "A diver"]
 
-pub fn report(following: Number?, sea: Sea) -> Text {
+// The witness goes unnamed if the report would otherwise be longer than `width`.
+pub fn report(following: Number?, sea: Sea, width: Size) -> Text {
   number = following else return "Nobody has seen the missing ducks yet. They're still far out."
   sighting = sea.duck(number).last_seen else panic("only a sighted duck is followed")
   witness = witnesses[(sighting.tide + Int(sighting.cove)) % witnesses.size]
   date = calendar.date(tide_table.time_of(sighting.tide))
   company = if sighting.beside is some(kind) { ", beside {kind.title}" } else { "" }
   rest = " saw No. {number} off {cove_name(sighting.cove)} on {date}{company}."
-  if witness.size + rest.size <= footer_width { witness + rest } else { "Someone{rest}" }
+  if witness.size + rest.size <= width { witness + rest } else { "Someone{rest}" }
 }
 
 pub table pencil_refusal(reason: PencilRefusal) -> Str {

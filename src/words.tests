@@ -4,6 +4,7 @@ import ./flotsam { Kind }
 import ./island { Point }
 import ./screens { on_the_beach, press }
 import ./sea { with_sighting }
+import ./view
 
 test "a sighting after day 1000 isn't cut short" {
   var app = on_the_beach(6, is_dry: true)
@@ -20,7 +21,7 @@ test "every report of a sighting fits between the margins of 80 columns, on any 
     for cove in Point.all {
       for beside in Kind.all {
         sighting = Sighting { tide, cove, beside }
-        text = report(12, with_sighting(sea, 12, sighting))
+        text = report(12, with_sighting(sea, 12, sighting), view.footer_width)
         expect text.char_count() <= 78
         expect text.ends_with("on {calendar.date(almanac.time_of(tide))}, beside {beside.title}.")
       }
