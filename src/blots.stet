@@ -75,6 +75,17 @@ spec fn are_sighted(cells: Map<Cove, Bool>, number: Size, ducks: [Duck]) -> Bool
   }
 }
 
+// Where the sightings have been filled in, none is on an unknown cell.
+pub proof fn sightings_are_known(blots: Map<Size, Blot>, ducks: [Duck]) {
+  require every number, blot in blots {
+    if blot is :wind(cells) { are_sighted(cells, number, ducks) }
+  }
+
+  claim every duck in ducks {
+    if duck.last_seen is some(sighting) { not is_unknown(blots, sighting.tide, sighting.cove) }
+  }
+}
+
 // A duck that was seen afloat shows that its tide left no line on that cove. Sightings after the
 // landing are on later rows, so they have nothing to fill in.
 fn sighted_cells(number: Size, ducks: [Duck]) -> Map<Cove, Bool> {

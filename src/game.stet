@@ -82,6 +82,7 @@ pub fn Game.new(seed: Int, is_dry: Bool = false) -> Game {
   var game = Game { seed, is_dry, sea, weather, lookouts }
   game.pass_time_until(arrival)
   if not is_dry { game.blots = blots.at_landing(game.sea, spilled) }
+  proof blots.sightings_are_known(game.blots, game.sea.ducks)
   game.see_cove()
   game
 }
