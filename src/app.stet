@@ -117,7 +117,20 @@ pub fn App.open_notebook(edit self) {
   @turn_to(:notebook)
 }
 
-pub fn App.use_notebook(edit self, action: NotebookAction) { @notebook_refusal = @attempt(action) }
+pub fn App.use_notebook(edit self, action: NotebookAction) {
+  // A reason is shown just when this action was refused, and never for an earlier one.
+  claim (@notebook_refusal is none) == match action {
+    :drift => tracing.step returned _
+    :toggle_mark => pencil.toggle_mark returned _
+    :step_guess => guesses.step returned _
+    :look_up => Game.look_up returned _
+    else => true
+  }
+
+  claim action is :look_up or identical(@game, old @game)
+
+  @notebook_refusal = @attempt(action)
+}
 
 // Returns why the action was refused, or none if it was done.
 fn App.attempt(edit self, action: NotebookAction) -> Text? {
