@@ -1,23 +1,45 @@
 # Lines on the Beach
 
-Twelve numbered bath ducks are circling an island. They hide in the lines of debris that the tides
-leave on its eight coves. With a tide table and a weather diary, work out which line each one is in,
-and comb it before a bigger tide moves it on. The diary got wet, so some of it has to be pieced
-together from the beaches first.
+Lines on the Beach is a puzzle game for the terminal. Twelve numbered bath ducks are circling an
+island, and they hide in the lines of debris that the tides leave on its eight coves. You have a
+notebook with a tide table and a weather diary. Use it to work out which line each duck is in, and
+comb that line before a bigger tide moves it on. The diary got wet, so you have to piece some of it
+together from the beaches.
+
+You win when all twelve ducks are in your bag. There's no deadline, and the game isn't saved.
+
+## Building and starting
+You need Stet, and a UTF-8 terminal of at least 80 by 24. The game looks best in full color. Run
+these commands in this folder:
 
     stet build
-    tmp/main             # a new spill
-    tmp/main --seed 1    # the same spill, in the same weather, every time
-    tmp/main --dry       # with no blots in the diary
+    tmp/main --seed 1
 
-It needs a UTF-8 terminal of at least 80 by 24, and looks best in full color.
+A seed gives the same spill in the same weather every time. Leave `--seed 1` out to get a new spill,
+and add `--dry` to play with no blots in the diary. The game opens on its rules. To quit
+from there or from the beach, press `q` and then `y`.
 
-## Playing
-At each high tide, in this order:
+## Finding your first duck
+A high tide comes every 12 hours 25 minutes, and does three things in this order:
 1. The water **lifts** every line at its height or lower.
 2. The current **carries** all that's afloat, one cove for each arrow. → is clockwise.
 3. The wind **strands** what's just off the three coves that face it, at that tide's height.
 
+The notebook has a row for each tide and a column for each cove, so you can follow a duck through
+those steps. Start the game with `tmp/main --seed 1`, and try it:
+1. Press `n` to open the notebook. The cursor is on No. 1, which was seen off NE on Friday.
+2. Press ↓ → ↓ →, to go as the next two currents did. You reach `≈≈≈`, which is a line, so the duck
+   was stranded on SE at 3.6 m.
+3. The next tide has a red bar, because it was just as high and lifted the duck again. Press ↓ → →
+   to follow its current to SW.
+4. That tide's wind is blotted, so the cell shows `░░░`, and the duck may have landed or drifted on.
+   No tide has reached 3.6 m since, so the beach will tell. Press Space to pencil the duck in.
+5. Press `n` to close the notebook, and → three times to walk to SW. There's a line at 3.6 m.
+6. Press Space to comb it. The game says "You bag No. 1." Press Space again to carry on.
+
+Next time, `d` can do the counting. Three presses of it take the place of steps 2 and 3.
+
+## Keys
 | Key | On the beach | In the notebook |
 |-|-|-|
 | ← → or h l | walk to the next cove (1 hour) | move across the coves |
@@ -33,114 +55,68 @@ At each high tide, in this order:
 | ? | read the rules (→ for their second page) | read the rules |
 | q | quit | close it |
 
-Three winds and up to two currents are blotted, and show as `▒▒`. Being on a cove fills in its unknown
-cells, `░░░`, until a later tide is as high. A sighting fills in its own cell, since the duck was afloat.
-A blotted current has a clue, which shows while the cursor is on its row. Guesses are free, and never
-judged. A lookup counts toward your title like a line combed in vain.
+You can comb each line once, by day, until the flood covers it. You can pencil a duck in on any tide
+from its last sighting until now. `d` goes only by what you know for certain, so take any step past a
+blot with the arrows.
 
-If you walk round the island on landing, you can work out every blot without a lookup.
-A clue that you find late may not settle its blot. If a tide has moved its thing since you landed, the
-clue says so. Trace it to when you first saw it, and more than one current may fit.
+## The wet diary
+Three winds and up to two currents are blotted, and show as `▒▒`. If you walk round the island on
+landing, you can work out every one of them.
 
-`d` goes only by what you know for certain. It won't step from `░░░` or by a blotted current, even
-with a guess, so take those steps with the arrows.
+A blotted wind leaves its row's cells unknown. Being on a cove, by day or night, fills in its cells
+for good, unless a later tide has already been as high. A blotted current has a clue, which shows
+while the cursor is on its row. Guesses take no time, and are never judged. You can look a blot up
+instead, but that counts toward your closing title like a line combed in vain.
 
-For a first duck, start seed 1 and press `n`. No. 1 was seen off NE on Friday. Press ↓ → ↓ →, to go
-as the current did, and you reach `≈≈≈`: it was stranded on SE at 3.6 m. But the next tide has a red
-bar, since it was just as high. Press ↓ → →, to SW. That tide's wind is blotted and the cell is `░░░`,
-so the duck may have landed or drifted on. No tide has reached 3.6 m since, so the beach will tell.
-Press Space to pencil it in, `n`, and → three times. There's a line at 3.6 m, and the cell is now
-filled in. Press Space to comb, and Space to carry on. Next time, `d` can do the counting: three
-presses take that same trail.
+Your second duck needs a clue. Carry on from the first:
+1. Press `n`, and then Tab twice to follow No. 4.
+2. Press ↓, to a blotted current. Its clue is a barrel that was off SE, and that you passed on S at
+   3.9 m. Only ← leads there: to E, and then to SE and S with the next two tides, the second of which
+   stranded it.
+3. Press `g` to guess ←, and ← to take the duck to W. Press Space to pencil it in.
+4. Press `n` and → to walk there. Press ↑ twice for the line at 4.1 m, and Space to comb it.
 
-For a second, press `n`, and Tab until you follow No. 4. Press ↓, to a blotted current. Its clue is a
-barrel that was off SE, and that you passed on S at 3.9 m. Only ← leads there: to E, then to SE
-and S with the next two tides, the second of which stranded it. So press `g` to guess ←, and ← to take the
-duck to W. Press Space, `n` and →, step to the line at 4.1 m with ↑, and comb it.
+## Limits
+- A clue that you find late may not settle its blot. If a tide has moved its thing since you landed,
+  the clue says so. Trace it to when you first saw it, and more than one current may fit.
+- At 80 columns, the last page can cut a very long seed short.
 
 ## What's proved
-For any tides, wind and current:
-- Each of the twelve numbers belongs to exactly one duck, which is afloat, ashore or in the bag. No
-  tide puts a duck in the bag, and nothing takes one out.
-- A tide leaves a stranded duck or piece of flotsam alone unless it reaches its height. Whatever is
-  loose inshore goes just as far as the current, and lands at the tide's height exactly when that
-  cove faces the wind.
-- Whatever is far out goes with the current, and comes a mile closer with each tide. Only an onshore
-  wind holds it off, at the last mile.
-- A duck is sighted just when it comes inshore or is afloat inshore at that tide's watched cove,
-  and never where that tide left a line.
-- Replaying the diary from a missing duck's last sighting gives where it is now, and it's still with
-  any flotsam that it was then seen beside. A duck that nobody has sighted is still far out.
-- A tide leaves a line on each windward cove, which lasts just until a later tide is as high. There
-  are no other lines. Every stranded duck is in a line that hasn't been combed.
+`stet prove` shows that these hold for any seed, whatever you do. They're about the game's state, and
+not its screen or its keys. They cover calls that return, so they don't rule out a panic.
 
-For any seed, and whatever the player does:
-- A high tide comes every 12 hours 25 minutes, at the height that the tide table gives.
-- A walk takes an hour, to the next cove. A wait by day ends at the next high tide, and one by night
-  ends at dawn. Meanwhile ducks, flotsam and lines change only by the tides that fall in that time.
-- Combing works exactly when there's an uncombed line at that height on the player's cove, in
-  daylight, that the water hasn't covered. Where the water is between high tides is only tested.
-- It bags all of that line's ducks and no others, marks the line combed, and takes four hours. Any
-  other change to ducks, flotsam or lines is by a tide in those hours. It counts as in vain just if
-  the line had no duck. A refused combing changes nothing in the game, and costs no time.
-- The game counts as won just when every duck is in the bag.
-- The pencil works on just the tides from a missing duck's last sighting until now. It moves or rubs
-  out that duck's mark alone, and when it refuses, every mark stays.
-- As each walk, wait, combing or lookup ends, the player's cove is filled in on each row with a blotted
-  wind, unless a later tide has been as high. No other cell changes, and every filled cell is right.
-- No duck's last sighting is on an unknown cell, and a cell that's known never becomes unknown again.
-- A clue always names the same big thing and cove. If it says where and when the player first saw that
-  thing, they were both there then, and that note never changes. That the note is made the first time
-  they meet is only tested.
-- Unless the game finds that the thing had moved, it was first seen just where it lay at the landing.
-  That there's no false alarm, and that the clue passes the warning on, is only tested.
-- After the landing no blot is added or moved, and only a lookup removes one.
-- A lookup works exactly on a blot, on Ferry Sands, in daylight. It takes two hours, removes that blot
-  alone, and is counted once. A refused lookup changes nothing in the game.
-- `g` refuses just the rows without a blot, and changes no mark and no other row's guess.
-- `d` moves the cursor to where the sea really took a thing in that cell next: down to the tide that
-  carried it, and across by that tide's current. It changes nothing in the game, and no mark, guess or
-  followed duck.
-- `d` leaves the cursor where it is in just three cases: that tide hasn't come, its current is blotted,
-  or the cursor is on an unknown cell.
-
-A clue should be true: its thing was afloat off the cove that it names, and only the true current
-leads to where that thing lay at the landing. The check for this is proved. But setting up the wet
-diary is only tested: which rows are blotted, what is filled in at the start, and that the check is given
-the right thing and tide for each clue.
-
-The proofs stop at the game's state. None is about the screen, or about which action a key calls and
-for which line. They cover calls that return, so they don't rule out a panic.
+- **No duck is lost.** Each one exists exactly once, and stays in your bag once it's there. Every
+  stranded duck is in a line that you haven't combed.
+- **The sea keeps its rules.** Tides come as the tide table says. They lift, carry and strand things
+  as described above, and each leaves lines that last until a later tide is as high.
+- **A trail leads to its duck.** Replaying the true diary from a missing duck's last sighting gives
+  where it is now. No duck lands without having been sighted.
+- **Your actions are fair.** Walks, waits, combing and lookups take the stated time. Combing bags all
+  of a line's ducks and no others. A refused combing or lookup changes nothing in the game. You've
+  won just when every duck is in the bag.
+- **The notebook doesn't lead you astray.** `d` goes to where the sea really took a thing next. It
+  refuses only if the tide that moves it hasn't come, or a blot hides the way, and it changes no mark
+  or guess. The pencil moves no other duck's mark, and `g` changes no other row's guess.
+- **What you recover stays true.** A cell that's filled in is right, and never becomes unknown again.
+  No last sighting is on an unknown cell. When a visit notes where you saw a clue's thing, that note
+  is true and never changes. No blot is added after the landing, and only a lookup removes one.
 
 ## What's only tested
-- That the keys do what they say.
-- That from every cell `d` does just what a player could by hand from the screen, that the page
-  scrolls to follow it, and that it gives the right reason when it refuses.
-- That the beach shows each line and its flotsam at the right height, and that they stand out from
-  every sand, by day and night, wet, dry or awash. That's tried with no colors, 16, 256 and full
-  color. The 16 are tried as xterm, VGA, Tango and Solarized paint them. Other themes may differ.
-- That the notebook's rows, red bars, sightings, marks and guesses are drawn as they should be, in
-  each of those palettes, and the wording of two clues. The pages of rules have the same background,
-  and fit 80 by 24.
-- That the notebook's times stay in line, and that a sighting's report fits, on days of up to six
-  digits.
-- That the beach, its list and the notebook don't change, in a letter or a color, when the weather
-  under the blots is swapped for another, even after `d`.
-- That a clue says when its thing had moved, and that the true current fits a clue that's traced as
-  it says, however late it's found.
-- That the right rows are blotted, with true clues, on 150 seeds. Also the order of the guesses, and
-  that a seed's sea is the same wet or dry.
-- That the chart, the list by the beach, the forecast, the news, each find and the closing title are
-  true.
-- That each tide is announced once, when the beach is next seen, even after several lookups.
-- That a spill has one of each big thing, and that every cove is watched at times.
-- The tide table's heights, and the water's level between high tides.
-- That a player who sees only the screen, and follows the rules, gets the full set without
-  combing in vain. That's eight dry seeds, at 80 by 44 and 80 by 24, and also after idling for weeks.
-  It's also eight wet seeds at 80 by 24, by walking round the island first, with no lookup.
-- That one who reads the diary from the game's state does so for any seed tried, and on average in
-  less than half the days that it takes to comb every line. With a wet diary, a walk round the island
-  settles every blot, and it takes under three fifths of those days.
+`stet test --scripts` tries these on examples and on generated games.
 
-Indexes and arithmetic that the compiler can't prove safe are checked at run time, as is that each
-height in the tide table is from 3.0 to 4.3 m.
+- **The keys do what they say.** That includes the reason that's given for a refusal.
+- **The pages are true.** That covers the beach, its chart and list, the notebook, the forecast, each
+  find and the closing title. Each tide is announced once.
+- **The pages can be read.** They fit 80 by 24, apart from a very long seed. They're tried with no
+  colors, 16, 256 and full color. The 16 are tried as xterm, VGA, Tango and Solarized paint them, and
+  other themes may differ.
+- **No page gives a blot away.** No letter or color of the beach, its list or the notebook changes
+  when the hidden weather is swapped for another.
+- **The blots can be solved.** The right rows are blotted, with true clues, and a walk round the
+  island on landing settles them. A clue that's traced as it says fits the true current, however late
+  it's found. A seed has the same sea, wet or dry.
+- **The tides are sensible.** That covers the table's heights, and the water's level between high
+  tides, which decides when the flood covers a line.
+- **Reasoning wins.** A player who sees only the screen gets the set without combing in vain, on eight
+  dry seeds, and on eight wet ones after a walk round the island. Over 100 seeds, tracing the ducks by
+  the true diary takes under half the days of combing every line, or three fifths with that walk.

@@ -10,7 +10,7 @@ test "the directions in README.md lead to the first two ducks" {
   expect press(edit app, " n\t\t").contains("saw No. 4")
   expect press(edit app, "j").contains("You first saw it on S at 3.9 m")
   expect press(edit app, "gh nl").contains(" 4 W 4.1 m?")
-  while app.standing < 41 { _ = press(edit app, "k") }
+  expect press(edit app, "kk").contains(" at 4.1 m")
   expect press(edit app, " ").contains("You bag No. 4.")
 }
 
